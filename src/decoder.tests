@@ -1,0 +1,93 @@
+import random
+import ./builder { Shape }
+import ./crystal { Crystal, Decibels }
+import ./encoder
+import ./matrix
+
+// Layered min-sum, one check and one bit at a time. Returns its verdict and its page.
+fn plain_decode(code: Code, soft: [SoftWord], max_iterations: Int) -> (Bool, List<u64>) {
+  checks = matrix.checks_of(code.layers)
+  var totals = List.filled_by(64 * soft.size, bit => Int(soft[bit / 64][bit % 64]))
+  var messages = checks.map(check => List.filled(check.size, 0))
+  for _ in 0..max_iterations {
+    if matrix.satisfies(checks, signs_of(totals)) { break }
+    for c, check in checks {
+      rest = List.filled_by(check.size, i => (totals[check[i]] - messages[c][i]).clamp(-128, 127))
+      for i, bit in check {
+        var least = 128, sign = 1
+        for j, other in rest {
+          if j == i { continue }
+          least = min(least, other.abs())
+          if other < 0 { sign = -sign }
+        }
+
+        messages[c][i] = sign * min((3 * least).ceil_div(4), 31)
+        totals[bit] = (rest[i] + messages[c][i]).clamp(-128, 127)
+      }
+    }
+  }
+
+  (matrix.satisfies(checks, signs_of(totals)), signs_of(totals))
+}
+
+fn signs_of(totals: [Int]) -> List<u64> {
+  var page = List.filled(totals.size / 64, u64(0))
+  for bit, total in totals {
+    if total < 0 { page[bit / 64] |= u64(1) << (bit % 64) }
+  }
+
+  page
+}
+
+const small = builder.build(Shape { words: 8, layers: 4, weight: 4 }, 1) else panic("no code")
+
+fn decoded(edit decoder: Decoder, soft: [SoftWord], max_iterations: Size) -> (Bool, List<u64>) {
+  var page = List.filled(small.words, u64(0))
+  is_good = decoder.decode(small, soft, max_iterations, edit page)
+  (is_good, page)
+}
+
+fn soft_of(page: [u64], strength: i8) -> List<SoftWord> {
+  page.map(word => {
+    var soft = [strength; 64]
+    for k in 0..64 {
+      if matrix.bit_at([word], k) { soft[k] = -strength }
+    }
+
+    soft
+  })
+}
+
+type Iterations = Int where 0 <= it <= 8
+type NearThreshold = Int where 500 <= it <= 900
+
+test "noisy pages decode as in the plain version, one after another" (
+  units: NearThreshold,
+  iterations: Iterations,
+  seed: u64,
+) {
+  crystal = Crystal.new(Decibels.units(units), 0.05)
+  var rng = random.new(seed), decoder = Decoder.new(small), soft = List.filled(8, [i8(0); 64])
+  for _ in 0..2 {
+    crystal.read(encoder.encode(small, List.filled_by(4, _ => rng.next())), edit rng, edit soft)
+    expect decoded(edit decoder, soft, iterations) == plain_decode(small, soft, iterations)
+  }
+}
+
+test "totals saturate as in the plain version" (iterations: Iterations, seed: u64) {
+  var rng = random.new(seed), decoder = Decoder.new(small)
+  var soft = soft_of(encoder.encode(small, List.filled_by(4, _ => rng.next())), 127)
+  for _ in 0..40 {
+    soft[rng.below(8)][rng.below(64)] = rng.choice([i8(-128), -1, 0, 127]) else 0
+  }
+
+  expect decoded(edit decoder, soft, iterations) == plain_decode(small, soft, iterations)
+}
+
+test "a few flipped bits are corrected, but not without an iteration" {
+  page = encoder.encode(small, [1, 2, 3, 4])
+  var damaged = copy page, decoder = Decoder.new(small)
+  for word in 0..8 { damaged[word] ^= u64(1) << (7 * word) }
+  expect decoded(edit decoder, soft_of(damaged, 6), 20) == (true, page)
+  expect decoded(edit decoder, soft_of(damaged, 6), 0) == (false, damaged)
+}
