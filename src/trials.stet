@@ -1,0 +1,103 @@
+// Measures how often a code fails in a crystal, on all threads.
+//
+// Each page has its own random numbers, which depend only on the seed and the page's number, and
+// pages are counted in order of their numbers. So it can't matter which thread tried which.
+import parallel
+import random
+import ./code { Code, word_bits }
+import ./crystal { Crystal }
+import ./decoder { Decoder }
+import ./encoder
+
+pub type Count = Int where it >= 1, "has to be at least 1"
+
+// A measurement ends with page number `pages` or failure number `failures`, whichever is first.
+pub data Effort { pages: Count, failures: Count, iterations: Count }
+
+pub type Outcome = recovered | gave_up | wrong_codeword
+data Trial { outcome: Outcome, wrong_bits: Size }
+
+// `failures` includes `wrong_codewords`, and `wrong_bits` counts only bits of data.
+pub data Tally { pages: Int = 0, failures: Int = 0, wrong_codewords: Int = 0, wrong_bits: Int = 0 }
+  where 0 <= wrong_codewords <= failures <= pages
+
+const batch_pages = 64
+const min_round_pages = 8 * batch_pages
+const max_round_pages = 1024 * batch_pages
+
+pub fn measure(code: Code, crystal: Crystal, effort: Effort, seed: u64) -> Tally {
+  claim 1 <= result.pages <= effort.pages and result.failures <= effort.failures
+  claim result.pages == effort.pages or result.failures == effort.failures
+
+  var tally = Tally {}
+  loop {
+    // Pages past the last failure are wasted, so a round is small beside the work done so far.
+    first = tally.pages
+    round = min((first / 4).clamp(min_round_pages, max_round_pages), effort.pages - first)
+    batches = parallel.filled_by(round.ceil_div(batch_pages), batch => {
+      start = batch * batch_pages
+      try_pages(code, crystal, effort, seed, first + start, min(batch_pages, round - start))
+    })
+
+    for trials in batches {
+      for trial in trials {
+        tally.add(trial)
+        if tally.pages == effort.pages or tally.failures == effort.failures { return tally }
+      }
+    }
+  }
+}
+
+fn try_pages(
+  code: Code,
+  crystal: Crystal,
+  effort: Effort,
+  seed: u64,
+  first: Int,
+  count: Int,
+) -> List<Trial> {
+  var decoder = Decoder.new(code), trials = List<Trial>()
+  var data = List.filled(code.data_words(), u64(0))
+  var soft = List.filled(code.words, [i8(0); word_bits])
+  var decoded = List.filled(code.words, u64(0))
+  for number in first..first + count {
+    var rng = random.stream(seed, number)
+    for edit word in data { word = rng.next() }
+    written = encoder.encode(code, data)
+    crystal.read(written, edit rng, edit soft)
+    is_good = decoder.decode(code, soft, effort.iterations, edit decoded)
+    trials.push(Trial {
+      outcome: judge(written, decoded, is_good),
+      wrong_bits: differing_bits(data, decoded[code.parity_words()..]),
+    })
+  }
+
+  trials
+}
+
+fn judge(written: [u64], decoded: [u64], is_good: Bool) -> Outcome {
+  claim (result is :recovered) == (is_good and decoded == written)
+  claim (result is :wrong_codeword) == (is_good and decoded != written)
+
+  if not is_good { :gave_up } else if decoded == written { :recovered } else { :wrong_codeword }
+}
+
+fn differing_bits(a: [u64], b: [u64]) -> Size {
+  require a.size == b.size
+
+  var bits = 0
+  for at, word in a { bits += (word ^ b[at]).count_ones() }
+  bits
+}
+
+fn Tally.add(edit self, trial: Trial) {
+  claim @pages == old @pages + 1
+  claim @failures == old @failures + if trial.outcome is :recovered { 0 } else { 1 }
+
+  self = Tally {
+    pages: @pages + 1,
+    failures: @failures + Int(trial.outcome is not :recovered),
+    wrong_codewords: @wrong_codewords + Int(trial.outcome is :wrong_codeword),
+    wrong_bits: @wrong_bits + trial.wrong_bits,
+  }
+}
