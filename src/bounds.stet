@@ -1,0 +1,58 @@
+// Exact (Clopper-Pearson) confidence bounds on the chance that a page fails.
+//
+// They still hold for a measurement that stops at a set number of failures, as long as it stops on
+// that very page. A normal approximation wouldn't do, since the counts that matter are near zero.
+import ./trials { Tally }
+
+// The chance that a pair of bounds misses the true rate. Each side gets half of it.
+pub type Risk = F64 where 0.0 < it < 1.0
+pub const usual_risk: Risk = 0.05
+
+pub data Bounds { low: F64, high: F64 }
+
+pub fn of(tally: Tally, risk: Risk) -> Bounds {
+  Bounds {
+    low: 1.0 - upper_bound(tally.pages - tally.failures, tally.pages, risk / 2.0),
+    high: upper_bound(tally.failures, tally.pages, risk / 2.0),
+  }
+}
+
+// Returns how many pages it takes, with no failure among them, to bring the upper bound down to
+// `rate`. It's a float because a tiny rate takes more pages than an Int can count.
+pub fn clean_pages_needed(rate: F64, risk: Risk) -> F64 {
+  ((risk / 2.0).ln() / (-rate).log1p()).ceil()
+}
+
+// Finds the rate at which so few events in n tries have a chance of only `tail`.
+fn upper_bound(events: Int, n: Int, tail: F64) -> F64 {
+  if events == n { return 1.0 }
+
+  ln_ways = ln_choose(n, events)
+  var low = F64(events) / F64(n), high = 1.0
+  for _ in 0..100 {
+    middle = (low + high) / 2.0
+    if chance_of_at_most(events, n, middle, ln_ways) > tail { low = middle } else { high = middle }
+  }
+
+  high
+}
+
+// Sums the binomial terms from `events` down. At a rate of events / n or more, they only shrink.
+fn chance_of_at_most(events: Int, n: Int, rate: F64, ln_ways: F64) -> F64 {
+  var term = (ln_ways + F64(events) * rate.ln() + F64(n - events) * (-rate).log1p()).exp()
+  var sum = term
+  for k in reverse 1..=events {
+    if term <= sum * F64.epsilon() { break }
+    term *= F64(k) / F64(n - k + 1) * (1.0 - rate) / rate
+    sum += term
+  }
+
+  sum
+}
+
+// A difference of ln_gammas would lose most of its digits when n is huge and k is small.
+fn ln_choose(n: Int, k: Int) -> F64 {
+  var sum = 0.0
+  for i in 0..min(k, n - k) { sum += (F64(n - i) / F64(i + 1)).ln() }
+  sum
+}
