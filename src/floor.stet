@@ -1,0 +1,51 @@
+// Looks for an error floor in a code's sweep: a stretch where failures stop falling steeply.
+//
+// Slopes are taken between confidence bounds and not between estimates, so that a few unlucky pages
+// can't pass for a floor.
+import ./bounds { Bounds, usual_risk }
+import ./crystal { Snr }
+import ./trials { Tally }
+
+pub data Point { snr: Snr, tally: Tally }
+
+// From the noisiest level to the cleanest.
+pub type Curve = List<Point>
+  where it.size > 0 and every i in 1..it.size { it[i - 1].snr < it[i].snr }
+
+// Between the two points, failures fall by at most `fall` decades per dB. On some stretch before
+// them, they fell by at least `earlier_fall`.
+pub data Floor { start: Point, end: Point, fall: F64, earlier_fall: F64 }
+
+pub type Finding =
+  | seen(Floor)
+  // The failure rate at the cleanest level is no higher than this.
+  | unseen(snr: Snr, at_most: F64)
+
+pub fn find(curve: Curve) -> Finding {
+  // A floor is only reported where pages were seen to fail.
+  claim if result is :seen(floor) { floor.end.tally.failures > 0 }
+
+  limits = curve.map(point => bounds.of(point.tally, usual_risk))
+  var earlier_fall = 0.0
+  for at, start in curve {
+    for before in 0..at {
+      least_fall = fall_between(curve[before].snr, limits[before].low, start.snr, limits[at].high)
+      earlier_fall = max(earlier_fall, least_fall)
+    }
+
+    if earlier_fall == 0.0 { continue }
+    for after in at + 1..curve.size {
+      end = curve[after]
+      if end.tally.failures == 0 { continue }
+      fall = fall_between(start.snr, limits[at].high, end.snr, limits[after].low)
+      if fall < earlier_fall / 2.0 { return :seen(Floor { start, end, fall, earlier_fall }) }
+    }
+  }
+
+  :unseen(curve[curve.size - 1].snr, limits[curve.size - 1].high)
+}
+
+// In decades per dB. A fall from a rate of 0 is minus infinity.
+fn fall_between(noisier: Snr, noisier_rate: F64, cleaner: Snr, cleaner_rate: F64) -> F64 {
+  (noisier_rate / cleaner_rate).log10() / (F64((cleaner - noisier).units) / 100.0)
+}

@@ -1,0 +1,32 @@
+import ./crystal { Decibels }
+
+// Returns a sweep from 5 dB, in steps of 1 dB, with these failures in a million pages.
+fn curve_of(failures: [Int]) -> Curve {
+  List.filled_by(failures.size, i => Point {
+    snr: Decibels.units(500 + 100 * i),
+    tally: Tally { pages: 1_000_000, failures: failures[i] },
+  })
+}
+
+test "a waterfall that levels off has a floor" {
+  :seen(floor) = find(curve_of([1_000_000, 500_000, 500, 200, 100])) else panic("no floor")
+  expect floor.start.snr == 7 and floor.end.snr == 8
+  expect 2.9 < floor.earlier_fall < 3.0 and 0.4 < floor.fall < 0.6
+}
+
+test "failures that come back after a clean level are a floor" {
+  expect find(curve_of([900_000, 0, 50])) is :seen(_)
+}
+
+test "a floor that's too rare to observe gets only an upper bound" {
+  :unseen(snr, at_most) = find(curve_of([900_000, 1000, 0, 0])) else panic("a floor")
+  expect snr == 8 and 3.68e-6 < at_most < 3.69e-6
+}
+
+test "these aren't floors" {
+  expect find(curve_of([1_000_000, 1_000_000, 999_000])) is :unseen(_, _)  // It never fell.
+  expect find(curve_of([100_000, 10_000, 1000, 100, 10])) is :unseen(_, _)  // It's still falling.
+  expect find(curve_of([1000, 1, 1])) is :unseen(_, _)  // Two pages are too few to tell.
+  expect find(curve_of([0, 0, 0])) is :unseen(_, _)
+  expect find(curve_of([7])) is :unseen(_, _)
+}
