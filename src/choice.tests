@@ -1,0 +1,29 @@
+import ./trials { Tally }
+
+fn evidence(parity_words: Size, failures: Int, pages: Int) -> Evidence {
+  Evidence { parity_words, bounds: bounds.of(Tally { pages, failures }, usual_risk) }
+}
+
+test "the leanest code that's shown to meet the target wins, in any order" {
+  sturdy = evidence(12, 0, 100_000)
+  enough = evidence(9, 1, 100_000)
+  lucky = evidence(6, 0, 1000)  // It never failed, but that shows too little.
+  poor = evidence(4, 100, 200)
+  expect leanest([sturdy, enough, lucky, poor], 1e-4) == 1
+  expect leanest([poor, lucky, enough, sturdy], 1e-4) == 2
+  expect leanest([lucky, poor], 1e-4) is none
+  expect leanest([], 1e-4) is none
+}
+
+test "a verdict needs a bound on its side of the target" {
+  limits = Bounds { low: 0.01, high: 0.02 }
+  expect verdict(limits, 0.02) == :meets
+  expect verdict(limits, each(0.019, 0.01)) == :undecided
+  expect verdict(limits, 0.009) == :misses
+}
+
+test "more candidates need more evidence" {
+  tally = Tally { pages: 40_000 }
+  expect verdict(bounds.of(tally, risk_for_each(1)), 1e-4) == :meets
+  expect verdict(bounds.of(tally, risk_for_each(5)), 1e-4) == :undecided
+}
