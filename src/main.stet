@@ -2,12 +2,14 @@
 //
 // A workbench for choosing the error-correcting code of a holographic storage crystal.
 import cli
+import cores
 import io
 import system
 import ./builder
 import ./code { Code }
 import ./options { Options, Unusable }
 import ./report
+import ./sweep
 
 const program = "holocode"
 
@@ -18,9 +20,17 @@ fn build_candidates(options: Options) -> List<Code> {
 }
 
 fn run(options: Options) {
-  for code in build_candidates(options) {
-    io.write_stdout(report.code_heading(code))
+  if options.threads is some(count) { cores.at_most(count) }
+  codes = build_candidates(options)
+  levels = options.levels()
+
+  // A long run shows each code's results as soon as they're known.
+  io.write_stdout(report.introduction(options))
+  for code in codes {
+    io.write_stdout("\n" + report.code_heading(code))
     if options.shifts { io.write_stdout(report.shift_table(code)) }
+    curve = sweep.measure(code, levels, options.effort(), options.seed)
+    io.write_stdout(report.curve_table(code, curve))
   }
 }
 

@@ -1,5 +1,6 @@
 // These tests run the real main on a simulated machine.
 import server/scenarios { CommandResult, run_command, start_command }
+import ./crystal { Decibels }
 
 fn with_tool(scene: fn()) { scenarios.run(main, autostart: false, scene) }
 
@@ -12,11 +13,41 @@ fn headings(arguments: Str) -> List<Text> {
 
 test "rates are rounded, sorted and tried once each" with scenarios {
   with_tool(() => {
-    expect headings("--page-bits 640 --weight 3 --rate 2/3 --rate 1/2 --rate 7/10") == [
-      "Rate 1/2: 320 bits of data and 320 of parity, girth 8 or more",
-      // With only three layers, the parity staircase closes these six-cycles by itself.
-      "Rate 7/10: 448 bits of data and 192 of parity, girth 6, with 64 six-cycles",
-    ]
+    expect headings(
+      "--pages 1 --from 12 --page-bits 640 --weight 3 --rate 2/3 --rate 1/2 --rate 7/10"
+    )
+      == [
+        "Rate 1/2: 320 bits of data and 320 of parity, girth 8 or more",
+        // With only three layers, the parity staircase closes these six-cycles by itself.
+        "Rate 7/10: 448 bits of data and 192 of parity, girth 6, with 64 six-cycles",
+      ]
+  })
+}
+
+// Runs a short study of small pages, and returns the sweep's rows, each as its first four cells.
+fn sweep_rows(arguments: Str) -> List<Text> {
+  stdout = run_command("--page-bits 640 --pages 50 {arguments}").stdout
+  rows = stdout.lines().map(line => line.words().list())
+  rows
+    .filter(row => row.size > 4 and Decibels.read(row[0]) is not none and row[1] != "decades")
+    .map(row => row[..4].join(" "))
+}
+
+test "the sweep has each step that fits, and the crystal's own level once" with scenarios {
+  with_tool(() => {
+    expect sweep_rows("--rate 1/2 --from 12 --to 14 --step 0.75 --snr 13")
+      == ["12.00 50 0 0", "12.75 50 0 0", "13.00 50 0 0", "13.50 50 0 0"]
+    expect sweep_rows("--rate 1/2 --from 0 --to 30 --step 30 --snr 30 --failures 7")
+      == ["0.00 7 7 0", "30.00 50 0 0"]
+  })
+}
+
+test "a point's counts depend on the seed, but not on what else is in the run" with scenarios {
+  with_tool(() => {
+    alone = sweep_rows("--rate 1/2 --from 6 --to 6 --snr 6")
+    expect alone.size == 1
+    expect sweep_rows("--rate 2/5 --rate 1/2 --from 5 --to 6 --step 1 --snr 6")[3] == alone[0]
+    expect sweep_rows("--rate 1/2 --from 6 --to 6 --snr 6 --seed 2") != alone
   })
 }
 
@@ -24,6 +55,12 @@ test "options that can't work are refused" with scenarios {
   (arguments, message) = each(
     ("--rate 0.5", "has to be a fraction between 0 and 1"),
     ("--page-bits 2000", "has to be a multiple of 64"),
+    ("--snr 30.5", "has to be from 0 to 30 dB"),
+    ("--blur 0.3", "has to be from 0 to 0.25"),
+    ("--step 0", "has to be from 0.01 to 30 dB"),
+    ("--from 9 --to 8", "--from is above --to"),
+    ("--pages 0", "has to be at least 1"),
+    ("--threads 0", "has to be at least 1"),
     ("--weight 1", "has to be from 2 to 8"),
     ("--rate 1/100", "rate 1/100 leaves no data in a page of 2304 bits"),
     ("--rate 11/12", "leaves 192 of 2304 bits for parity, and a code of weight 4 needs 256"),

@@ -1,26 +1,45 @@
-// The command line, and the shapes of code that it asks for.
+// The command line, and the codes and the levels of noise that it asks for.
 import cli
 import ./builder { Shape }
 import ./code { min_layers, word_bits }
+import ./crystal { Blur, Crystal, Decibels, Snr }
 import ./rate { Rate }
+import ./sweep { Level }
+import ./trials { Count, Effort }
 
 // The time that it takes to build a code grows with the square of each of these two.
 type PageBits = Int
   where 256 <= it <= 32_768 and it % word_bits == 0, "has to be a multiple of 64, from 256 to 32768"
 
 type Weight = Int where 2 <= it <= 8, "has to be from 2 to 8"
+type Step = Decibels where 0 < it <= 30, "has to be from 0.01 to 30 dB"
 
 // Builds quasi-cyclic LDPC codes, measures how often they fail in a simulated holographic crystal,
 // and recommends the leanest one that's shown to meet a target.
 pub data Options {
+  snr: Snr = 10,               // your crystal's signal-to-noise ratio, in dB
+  blur: Blur = 0.05,           // how much of a lit pixel leaks into each neighbor
   rates: List<Rate>,           // a rate to try, in place of 1/2 2/3 3/4 5/6 8/9
   page_bits: PageBits = 2304,  // the size of a page, with its parity
   weight: Weight = 4,          // how many checks cover each bit of data
+  from: Snr = 6,               // the sweep's noisiest level
+  to: Snr = 12,                // the sweep's cleanest level
+  step: Step = 0.5,            // the gap between its levels
+  pages: Count = 100_000,      // pages to try for each code at each level
+  failures: Count = 100,       // end a level early at this many failures
+  iterations: Count = 20,      // the decoder gives up after this many
+  threads: Count?,             // use at most this many threads (one for each core by default)
   seed: u64 = 1,               // settles the codes, the pages and the noise
   shifts: Bool,                // print each code's circulant shifts
-}
+} where from <= to, "--from is above --to"
 
-pub Options is cli.Cli { rates as "--rate RATE" }
+pub Options is cli.Cli {
+  snr as "--snr DB",
+  rates as "--rate RATE",
+  from as "--from DB",
+  to as "--to DB",
+  step as "--step DB"
+}
 
 // The options can't be used together.
 pub data Unusable { message: Text }
@@ -32,6 +51,17 @@ const default_rates = [
   Rate { data: 5, total: 6 },
   Rate { data: 8, total: 9 },
 ]
+
+pub fn Options.effort(self) -> Effort {
+  Effort { pages: @pages, failures: @failures, iterations: @iterations }
+}
+
+// Returns the sweep's levels from the noisiest to the cleanest. The crystal's own is always one.
+pub fn Options.levels(self) -> List<Level> {
+  var snrs: List<Snr> = [@snr]
+  for steps in 0..=(@to - @from).units / @step.units { snrs.push_unique(@from + @step * steps) }
+  snrs.sorted().map(snr => Level { snr, crystal: Crystal.new(snr, @blur) })
+}
 
 // Returns the candidates' shapes, from the most parity to the least, with no repeats.
 pub fn Options.shapes(self) -> List<Shape> {

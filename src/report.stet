@@ -1,12 +1,29 @@
 // Words the results for the designer.
+import printf
+import unicode { Align }
+import ./bounds { Bounds, usual_risk }
 import ./builder { Shape }
 import ./code { Code, word_bits }
+import ./crystal { Crystal }
 import ./cycles
+import ./floor { Curve, Finding, Point }
+import ./options { Options }
 import ./rate { Rate }
 
 pub fn no_code_found(shape: Shape) -> Text {
   rate = Rate { data: shape.words - shape.layers, total: shape.words }
   "found no code of rate {rate} without four-cycles; try a lower rate, weight or page size"
+}
+
+pub fn introduction(options: Options) -> Text {
+  raw = Crystal.new(options.snr, options.blur).raw_error_rate
+  """
+    Crystal: {options.snr} dB with blur {options.blur}, so {scientific(raw)} of its bits are misread
+    Codes: {options.page_bits.with_commas()} bits, weight {options.weight}, seed {options.seed}
+    Decoder: layered min-sum, up to {options.iterations.with_noun("iteration", "iterations")}
+    "Silent" failures are wrong codewords that the decoder called good.
+
+    """
 }
 
 pub fn code_heading(code: Code) -> Text {
@@ -31,6 +48,56 @@ pub fn shift_table(code: Code) -> Text {
   }
 
   text
+}
+
+pub fn curve_table(code: Code, curve: Curve) -> Text {
+  var rows: List<List<Text>> = [
+    ["SNR dB", "pages", "failed", "silent", "page failure rate", "95% bounds", "bit error rate"],
+  ]
+  for point in curve { rows.push(point_row(code, point)) }
+  indented_table(rows) + "  {finding_text(floor.find(curve))}\n"
+}
+
+fn point_row(code: Code, point: Point) -> List<Text> {
+  tally = point.tally
+  [
+    "{point.snr}",
+    tally.pages.with_commas(),
+    tally.failures.with_commas(),
+    tally.wrong_codewords.with_commas(),
+    estimate(tally.failures, F64(tally.pages)),
+    bounds_text(bounds.of(tally, usual_risk)),
+    estimate(tally.wrong_bits, F64(tally.pages) * F64(code.data_words() * word_bits)),
+  ]
+}
+
+fn finding_text(finding: Finding) -> Text {
+  match finding {
+    :unseen(snr, at_most) =>
+      "No floor was shown. At {snr} dB, any floor is under {scientific(at_most)}."
+    :seen(found) => {
+      level = bounds_text(bounds.of(found.end.tally, usual_risk))
+      "Floor at {found.end.snr} dB, {level}. Since {found.start.snr} dB, failures fell by at most\n"
+        + "  {found.fall.to_fixed(1)} decades per dB, after falling by {found.earlier_fall.to_fixed(1)} or more."
+    }
+  }
+}
+
+// What was never observed has no estimate. Printing 0 would claim too much.
+fn estimate(count: Int, out_of: F64) -> Text {
+  if count == 0 { "-" } else { scientific(F64(count) / out_of) }
+}
+
+fn bounds_text(limits: Bounds) -> Text {
+  if limits.low == 0.0 { return "under {scientific(limits.high)}" }
+  "{scientific(limits.low)} to {scientific(limits.high)}"
+}
+
+fn scientific(number: F64) -> Text { printf.format_double(number, 'e', 2) }
+
+fn indented_table(rows: [List<Text>]) -> Text {
+  table_text = unicode.format_table(rows, rows[0].map(_ => Align.right))
+  table_text.lines().map(line => "  {line}\n").join("")
 }
 
 fn rate_of(code: Code) -> Rate { Rate { data: code.data_words(), total: code.words } }

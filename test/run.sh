@@ -18,7 +18,7 @@ expect_text() {
   grep -qF -- "$2" "$1" || { echo "expected '$2' in $1, but got: $(cat "$1")"; exit 1; }
 }
 
-expect_exit 0 "$PROGRAM"
+expect_exit 0 "$PROGRAM" --pages 1000
 expect_text out 'Rate 8/9: 2,048 bits of data and 256 of parity'
 
 expect_exit 2 "$PROGRAM" --page-bits 4352 --weight 3 --rate 65/68

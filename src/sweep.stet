@@ -1,0 +1,23 @@
+// Sweeps a code over the levels of noise.
+import random
+import ./code { Code }
+import ./crystal { Crystal, Snr }
+import ./floor { Curve, Point }
+import ./trials { Effort }
+
+// The crystal at one level of noise.
+pub data Level { snr: Snr, crystal: Crystal }
+
+pub fn measure(code: Code, levels: [Level], effort: Effort, seed: u64) -> Curve {
+  levels.map(level => Point {
+    snr: level.snr,
+    tally: trials.measure(code, level.crystal, effort, seed_for(code, level.snr, seed)),
+  })
+}
+
+// A point's pages depend on nothing but its rate and its level, so adding rates or levels to a run
+// leaves its other counts as they were.
+fn seed_for(code: Code, snr: Snr, seed: u64) -> u64 {
+  var rng = random.stream(seed, (code.parity_words() << 32) + snr.units)
+  rng.next()
+}
