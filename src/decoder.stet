@@ -1,4 +1,4 @@
-// A layered, normalized min-sum decoder in saturating 8-bit arithmetic. A layer's 64 checks share
+// A layered offset min-sum decoder in saturating 8-bit arithmetic. A layer's 64 checks share
 // no bit, so they run side by side, one in each vector lane.
 import masks
 import ./code { Block, Code, Shift, word_bits }
@@ -89,8 +89,8 @@ inline fn update_layer(layer: [Block], edit totals: [Totals], edit messages: [So
 
   var for_most = [i8(0); word_bits], for_least = [i8(0); word_bits]
   for k in 0..word_bits {
-    for_most[k] = normalized(least[k])
-    for_least[k] = normalized(second[k])
+    for_most[k] = strength_of(least[k])
+    for_least[k] = strength_of(second[k])
   }
 
   // Tell each bit what the check's other bits say of it.
@@ -107,8 +107,10 @@ inline fn update_layer(layer: [Block], edit totals: [Totals], edit messages: [So
   }
 }
 
-// Min-sum overstates how sure a check is, so its messages are cut to three quarters, rounded up.
-inline fn normalized(magnitude: u8) -> i8 { i8(min(magnitude - (magnitude >> 2), max_message)) }
+// Min-sum overstates how sure a check is, so each message is weakened by one step, which is half a
+// nat. Scaling would do that too, but it makes messages die away along the parity staircase, and
+// that gives low-rate codes a floor.
+inline fn strength_of(magnitude: u8) -> i8 { i8(min(magnitude.saturating_sub(1), max_message)) }
 
 inline fn Totals.load(self, shift: Shift) -> SoftWord {
   offset = (shift - @turn) & (word_bits - 1)

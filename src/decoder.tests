@@ -21,7 +21,7 @@ fn plain_decode(code: Code, soft: [SoftWord], max_iterations: Int) -> (Bool, Lis
           if other < 0 { sign = -sign }
         }
 
-        messages[c][i] = sign * min((3 * least).ceil_div(4), 31)
+        messages[c][i] = sign * (least - 1).clamp(0, 31)
         totals[bit] = (rest[i] + messages[c][i]).clamp(-128, 127)
       }
     }
