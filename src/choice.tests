@@ -1,5 +1,3 @@
-import ./trials { Tally }
-
 fn evidence(parity_words: Size, failures: Int, pages: Int) -> Evidence {
   Evidence { parity_words, bounds: bounds.of(Tally { pages, failures }, usual_risk) }
 }
@@ -23,7 +21,7 @@ test "a verdict needs a bound on its side of the target" {
 }
 
 test "more candidates need more evidence" {
-  tally = Tally { pages: 40_000 }
-  expect verdict(bounds.of(tally, risk_for_each(1)), 1e-4) == :meets
-  expect verdict(bounds.of(tally, risk_for_each(5)), 1e-4) == :undecided
+  clean = Candidate { parity_words: 6, tally: Tally { pages: 40_000 } }
+  expect leanest(weigh([clean]), 1e-4) == 0
+  expect leanest(weigh([clean; 5]), 1e-4) is none
 }

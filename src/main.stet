@@ -6,6 +6,7 @@ import cores
 import io
 import system
 import ./builder
+import ./choice { Candidate }
 import ./code { Code }
 import ./options { Options, Unusable }
 import ./report
@@ -26,12 +27,17 @@ fn run(options: Options) {
 
   // A long run shows each code's results as soon as they're known.
   io.write_stdout(report.introduction(options))
+  var candidates = List<Candidate>()
   for code in codes {
     io.write_stdout("\n" + report.code_heading(code))
     if options.shifts { io.write_stdout(report.shift_table(code)) }
     curve = sweep.measure(code, levels, options.effort(), options.seed)
     io.write_stdout(report.curve_table(code, curve))
+    tally = sweep.tally_at(curve, options.snr)
+    candidates.push(Candidate { parity_words: code.parity_words(), tally })
   }
+
+  io.write_stdout("\n" + report.conclusion(options, candidates))
 }
 
 fn main() -> u8 {

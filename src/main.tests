@@ -5,10 +5,7 @@ import ./crystal { Decibels }
 fn with_tool(scene: fn()) { scenarios.run(main, autostart: false, scene) }
 
 fn headings(arguments: Str) -> List<Text> {
-  run_command(arguments).stdout
-    .lines()
-    .filter(line => line.starts_with("Rate"))
-    .map(line => "{line}")
+  run_command(arguments).stdout.lines().filter(line => line.contains("girth")).map(line => "{line}")
 }
 
 test "rates are rounded, sorted and tried once each" with scenarios {
@@ -51,6 +48,36 @@ test "a point's counts depend on the seed, but not on what else is in the run" w
   })
 }
 
+// Returns the report's last paragraph, for three rates in a crystal of 8.5 dB.
+fn recommendation(arguments: Str) -> Text {
+  rates = "--rate 1/2 --rate 2/3 --rate 7/9"
+  outcome = run_command("--page-bits 1152 {rates} --snr 8.5 --from 8.5 --to 8.5 {arguments}")
+  expect outcome.exit_code == 0 and outcome.stderr == ""
+  outcome.stdout.split_text("\n\n").last() else panic("there's a report")
+}
+
+test "the recommendation follows the target" with scenarios {
+  with_tool(() => {
+    expect recommendation("--pages 300 --target 0.9")
+      == "Recommended: rate 7/9: 896 bits of data and 256 of parity.\n"
+    expect recommendation("--pages 300 --target 0.05")
+      == "Recommended: rate 2/3: 768 bits of data and 384 of parity.\n"
+    expect recommendation("--pages 300 --target 0.05 --failures 1")
+      == "Recommended: rate 2/3: 768 bits of data and 384 of parity.\n"
+        + "Rate 7/9 might meet it. To find out, raise --failures.\n"
+  })
+}
+
+test "codes that never failed aren't recommended on too few pages" with scenarios {
+  with_tool(() => {
+    expect recommendation("--pages 300")
+      == "No code was shown to meet the target.\n"
+        + "Rate 1/2 might meet it. To find out, raise --pages to 47873 or more.\n"
+        + "Rate 2/3 might meet it. To find out, raise --pages to 47873 or more.\n"
+    expect recommendation("--pages 10 --target 1e-300").contains("more pages than can be counted")
+  })
+}
+
 test "options that can't work are refused" with scenarios {
   (arguments, message) = each(
     ("--rate 0.5", "has to be a fraction between 0 and 1"),
@@ -61,6 +88,7 @@ test "options that can't work are refused" with scenarios {
     ("--from 9 --to 8", "--from is above --to"),
     ("--pages 0", "has to be at least 1"),
     ("--threads 0", "has to be at least 1"),
+    ("--target 0", "has to be above 0 and below 1"),
     ("--weight 1", "has to be from 2 to 8"),
     ("--rate 1/100", "rate 1/100 leaves no data in a page of 2304 bits"),
     ("--rate 11/12", "leaves 192 of 2304 bits for parity, and a code of weight 4 needs 256"),

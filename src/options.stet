@@ -1,6 +1,7 @@
 // The command line, and the codes and the levels of noise that it asks for.
 import cli
 import ./builder { Shape }
+import ./choice { Target }
 import ./code { min_layers, word_bits }
 import ./crystal { Blur, Crystal, Decibels, Snr }
 import ./rate { Rate }
@@ -19,6 +20,7 @@ type Step = Decibels where 0 < it <= 30, "has to be from 0.01 to 30 dB"
 pub data Options {
   snr: Snr = 10,               // your crystal's signal-to-noise ratio, in dB
   blur: Blur = 0.05,           // how much of a lit pixel leaks into each neighbor
+  target: Target = 1e-4,       // the largest share of pages that may fail in your crystal
   rates: List<Rate>,           // a rate to try, in place of 1/2 2/3 3/4 5/6 8/9
   page_bits: PageBits = 2304,  // the size of a page, with its parity
   weight: Weight = 4,          // how many checks cover each bit of data

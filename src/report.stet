@@ -3,15 +3,17 @@ import printf
 import unicode { Align }
 import ./bounds { Bounds, usual_risk }
 import ./builder { Shape }
+import ./choice { Candidate, Verdict }
 import ./code { Code, word_bits }
 import ./crystal { Crystal }
 import ./cycles
 import ./floor { Curve, Finding, Point }
 import ./options { Options }
 import ./rate { Rate }
+import ./trials { Count, Tally }
 
 pub fn no_code_found(shape: Shape) -> Text {
-  rate = Rate { data: shape.words - shape.layers, total: shape.words }
+  rate = rate_of(shape.words, shape.layers)
   "found no code of rate {rate} without four-cycles; try a lower rate, weight or page size"
 }
 
@@ -34,8 +36,7 @@ pub fn code_heading(code: Code) -> Text {
     "girth 6, with {six_cycles.with_commas()} six-cycles"
   }
 
-  "Rate {rate_of(code)}: {bits(code.data_words())} bits of data "
-    + "and {bits(code.parity_words())} of parity, {girth}\n"
+  "Rate {describe(code.words, code.parity_words())}, {girth}\n"
 }
 
 // A line for each layer and a column for each word, with a dash for a zero block.
@@ -83,6 +84,49 @@ fn finding_text(finding: Finding) -> Text {
   }
 }
 
+pub fn conclusion(options: Options, candidates: [Candidate]) -> Text {
+  words = options.page_bits / word_bits
+  evidence = choice.weigh(candidates)
+  var rows: List<List<Text>> = [["rate", "joint 95% bounds", "target"]]
+  for each in evidence {
+    verdict = verdict_text(choice.verdict(each.bounds, options.target))
+    rows.push(["{rate_of(words, each.parity_words)}", bounds_text(each.bounds), verdict])
+  }
+
+  var text = "Target: at most {scientific(options.target)} of pages fail at {options.snr} dB\n"
+  text += indented_table(rows) + "\n"
+
+  best = choice.leanest(evidence, options.target).map(at => evidence[at].parity_words)
+  text += match best {
+    some(parity_words) => "Recommended: rate {describe(words, parity_words)}.\n"
+    none => "No code was shown to meet the target.\n"
+  }
+
+  for at, each in evidence {
+    if best is some(parity_words) and each.parity_words >= parity_words { continue }
+    if choice.verdict(each.bounds, options.target) is not :undecided { continue }
+    advice = advice_for(options, candidates[at].tally, candidates.size)
+    text += "Rate {rate_of(words, each.parity_words)} might meet it. To find out, {advice}.\n"
+  }
+
+  text
+}
+
+table verdict_text(verdict: Verdict) -> Str {
+  :meets     => "met"
+  :misses    => "missed"
+  :undecided => "undecided"
+}
+
+// Names the limit that ended an undecided measurement.
+fn advice_for(options: Options, tally: Tally, candidate_count: Count) -> Text {
+  if tally.failures == options.failures { return "raise --failures" }
+  needed = bounds.clean_pages_needed(options.target, choice.risk_for_each(candidate_count))
+  if F64(tally.pages) >= needed { return "raise --pages" }
+  count = needed.to_int() else return "it would take more pages than can be counted"
+  "raise --pages to {count} or more"
+}
+
 // What was never observed has no estimate. Printing 0 would claim too much.
 fn estimate(count: Int, out_of: F64) -> Text {
   if count == 0 { "-" } else { scientific(F64(count) / out_of) }
@@ -100,6 +144,13 @@ fn indented_table(rows: [List<Text>]) -> Text {
   table_text.lines().map(line => "  {line}\n").join("")
 }
 
-fn rate_of(code: Code) -> Rate { Rate { data: code.data_words(), total: code.words } }
+fn describe(words: Size, parity_words: Size) -> Text {
+  "{rate_of(words, parity_words)}: {bits(words - parity_words)} bits of data "
+    + "and {bits(parity_words)} of parity"
+}
+
+fn rate_of(words: Size, parity_words: Size) -> Rate {
+  Rate { data: words - parity_words, total: words }
+}
 
 fn bits(words: Int) -> Text { (words * word_bits).with_commas() }

@@ -3,7 +3,7 @@ import random
 import ./code { Code }
 import ./crystal { Crystal, Snr }
 import ./floor { Curve, Point }
-import ./trials { Effort }
+import ./trials { Effort, Tally }
 
 // The crystal at one level of noise.
 pub data Level { snr: Snr, crystal: Crystal }
@@ -13,6 +13,11 @@ pub fn measure(code: Code, levels: [Level], effort: Effort, seed: u64) -> Curve 
     snr: level.snr,
     tally: trials.measure(code, level.crystal, effort, seed_for(code, level.snr, seed)),
   })
+}
+
+pub fn tally_at(curve: Curve, snr: Snr) -> Tally {
+  point = curve.first_where(each => each.snr == snr) else panic("the level was swept")
+  point.tally
 }
 
 // A point's pages depend on nothing but its rate and its level, so adding rates or levels to a run

@@ -1,0 +1,35 @@
+import ./code { Block, parity_blocks }
+
+fn tiny_code() -> Code {
+  shifts = [0, 5, 20]
+  Code.accept(
+    4,
+    List.filled_by(3, at => parity_blocks(at, 3) + [Block { column: 3, shift: shifts[at] }]),
+  )
+}
+
+test "the shifts are printed as a grid" {
+  expect shift_table(tiny_code()).lines() == ["   1  0  -  0", "   0  0  0  5", "   1  -  0 20"]
+}
+
+test "a level with no failures gets a bound and no estimate" {
+  curve: Curve = [
+    Point { snr: 5, tally: Tally { pages: 100, failures: 10, wrong_codewords: 2, wrong_bits: 32 } },
+    Point { snr: 6, tally: Tally { pages: 1000 } },
+  ]
+  expect curve_table(tiny_code(), curve).lines() == [
+    "  SNR dB  pages  failed  silent  page failure rate            95% bounds  bit error rate",
+    "    5.00    100      10       2           1.00e-01  4.90e-02 to 1.76e-01        5.00e-03",
+    "    6.00  1,000       0       0                  -        under 3.68e-03               -",
+    "  No floor was shown. At 6.00 dB, any floor is under 3.68e-03.",
+  ]
+}
+
+test "a floor is reported with its bounds and both slopes" {
+  start = Point { snr: 5, tally: Tally { pages: 100, failures: 20 } }
+  end = Point { snr: 6, tally: Tally { pages: 100, failures: 10 } }
+  expect finding_text(:seen(floor.Floor { start, end, fall: 0.8, earlier_fall: 3.0 })).lines() == [
+    "Floor at 6.00 dB, 4.90e-02 to 1.76e-01. Since 5.00 dB, failures fell by at most",
+    "  0.8 decades per dB, after falling by 3.0 or more.",
+  ]
+}
