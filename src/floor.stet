@@ -1,7 +1,8 @@
 // Looks for an error floor in a code's sweep: a stretch where failures stop falling steeply.
 //
-// Slopes are taken between confidence bounds and not between estimates, so that a few unlucky pages
-// can't pass for a floor.
+// A stretch is a floor if the failures that were seen fell less than half as fast as they're shown
+// to have fallen before it. The confidence bounds also have to rule out the earlier slope, so that
+// a few unlucky pages can't pass for a floor.
 import ./bounds { Bounds, usual_risk }
 import ./crystal { Snr }
 import ./trials { Tally }
@@ -38,7 +39,10 @@ pub fn find(curve: Curve) -> Finding {
       end = curve[after]
       if end.tally.failures == 0 { continue }
       fall = fall_between(start.snr, limits[at].high, end.snr, limits[after].low)
-      if fall < earlier_fall / 2.0 { return :seen(Floor { start, end, fall, earlier_fall }) }
+      seen_fall = fall_between(start.snr, start.tally.rate(), end.snr, end.tally.rate())
+      if seen_fall < earlier_fall / 2.0 and fall < earlier_fall {
+        return :seen(Floor { start, end, fall, earlier_fall })
+      }
     }
   }
 

@@ -14,6 +14,17 @@ test "a waterfall that levels off has a floor" {
   expect 2.9 < floor.earlier_fall < 3.0 and 0.4 < floor.fall < 0.6
 }
 
+// These counts are from a run of rate 1/2 and weight 3.
+test "a floor is found from a handful of failures, if the waterfall was steep" {
+  counts = [(650, 3857, 100), (675, 151_139, 100), (700, 1_000_000, 19), (750, 1_000_000, 3)]
+  curve = counts.map(((units, pages, failures)) => Point {
+    snr: Decibels.units(units),
+    tally: Tally { pages, failures },
+  })
+
+  expect find(curve) is :seen(floor) and floor.start.snr == 7 and floor.end.snr == 7.5
+}
+
 test "failures that come back after a clean level are a floor" {
   expect find(curve_of([900_000, 0, 50])) is :seen(_)
 }
@@ -26,6 +37,7 @@ test "a floor that's too rare to observe gets only an upper bound" {
 test "these aren't floors" {
   expect find(curve_of([1_000_000, 1_000_000, 999_000])) is :unseen(_, _)  // It never fell.
   expect find(curve_of([100_000, 10_000, 1000, 100, 10])) is :unseen(_, _)  // It's still falling.
+  expect find(curve_of([1_000_000, 10_000, 300])) is :unseen(_, _)  // It has only eased a little.
   expect find(curve_of([1000, 1, 1])) is :unseen(_, _)  // Two pages are too few to tell.
   expect find(curve_of([0, 0, 0])) is :unseen(_, _)
   expect find(curve_of([7])) is :unseen(_, _)

@@ -90,6 +90,9 @@ fn differing_bits(a: [u64], b: [u64]) -> Size {
   bits
 }
 
+// The share of the pages that failed.
+pub fn Tally.rate(self) -> F64 { F64(@failures) / F64(@pages) }
+
 fn Tally.add(edit self, trial: Trial) {
   claim @pages == old @pages + 1
   claim @failures == old @failures + if trial.outcome is :recovered { 0 } else { 1 }
