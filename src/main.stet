@@ -12,8 +12,6 @@ import ./options { Options, Unusable }
 import ./report
 import ./sweep
 
-const program = "holocode"
-
 fn build_candidates(options: Options) -> List<Code> {
   options.shapes().map(shape => {
     builder.build(shape, options.seed) else fail Unusable { message: report.no_code_found(shape) }
@@ -41,11 +39,11 @@ fn run(options: Options) {
 }
 
 fn main() -> u8 {
-  options = cli.read<Options>(program) catch e { return cli.report(e) }
+  options = cli.read<Options>("holocode") catch e { return cli.report(e) }
   run(options) catch failure {
     return match failure {
-      Unusable(e) => io.report(2, "{program}: {system.unquoted_line(e.message)}")
-      io.Error(e) => io.report(3, "{program}: the report is incomplete: {e}")
+      Unusable(e) => io.report(2, "holocode: {system.unquoted_line(e.message)}")
+      io.Error(e) => io.report(3, "holocode: the report is incomplete: {e}")
     }
   }
 

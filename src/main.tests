@@ -96,6 +96,7 @@ test "options that can't work are refused" with scenarios {
   with_tool(() => {
     outcome = run_command(arguments)
     expect outcome.exit_code == 2 and outcome.stdout == "" and outcome.stderr.contains(message)
+    expect outcome.stderr.starts_with("holocode: ")
   })
 }
 
