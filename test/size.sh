@@ -1,0 +1,10 @@
+#!/bin/sh
+# Runs as many pages as the spec speaks of, and then the largest page.
+set -eu
+
+"$PROGRAM" --rate 3/4 --snr 10 --from 10 --to 10 --pages 50000 > out
+grep -E '^ +10.00 +50,000 +0 +0 ' out
+grep -F 'Recommended: rate 3/4' out
+
+"$PROGRAM" --rate 1/2 --page-bits 32768 --snr 8 --from 8 --to 8 --pages 200 --target 0.1 > out
+grep -F 'Recommended: rate 1/2: 16,384 bits of data' out
