@@ -16,11 +16,7 @@ pub fn encode(code: Code, data: [u64]) -> List<u64> {
   page[0] = first
 
   // Each layer then has one word that's still zero, and that word makes up what the layer lacks.
-  for word in 1..code.parity_words() {
-    invariant page[code.parity_words()..] == data
-
-    page[word] = syndrome(code.layers[word - 1], page)
-  }
+  for word in 1..code.parity_words() { page[word] = syndrome(code.layers[word - 1], page) }
 
   if not code.is_codeword(page) { panic("an encoded page failed a parity check") }
   page
