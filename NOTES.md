@@ -16,3 +16,20 @@
 5. One seed gives me the same counts on any number of threads.
 6. I'm only recommended a code that's shown to meet my target, and no leaner one was shown to.
 7. A rate or a floor that's too rare to observe gets an upper bound, and is never reported as zero.
+
+## Other rules that a user would notice
+- A rate is rounded to the nearest whole 64-bit word of parity, and a tie gets more parity. Rates
+  that round to the same code are tried once, and the report gives the true rate.
+- A code needs at least three words of parity, at least as many as its weight, and one word of data.
+- Pages are 256 to 32,768 bits and weights are 2 to 8, so that building a code takes seconds at
+  most. The signal-to-noise ratio is 0 to 30 dB, in hundredths, and blur is 0 to 0.25.
+- If any candidate can't be built without four-cycles in 20 attempts, the run is refused before
+  anything is measured.
+- The crystal's own level is always added to the sweep, even if it's outside `--from` and `--to`.
+- A code depends only on the seed and its shape, and a level's counts don't depend on which other
+  rates or levels are in the run.
+- A page that the decoder gives up on is a failure, even if only its parity bits are still wrong.
+- The bit error rate counts only bits of data, so it can be blank beside a failed page.
+- Each code's report names only the first floor, from the noisy end.
+- Bounds are printed to three digits, rounded to the nearest. Verdicts use the unrounded ones.
+- `--threads` can only lower the number of threads, from one for each core.
