@@ -7,7 +7,7 @@ of noise levels, and recommends the leanest code that's shown to meet your targe
     stet build -o tmp/holocode
     tmp/holocode --snr 10 --target 1e-4
 
-That tries five rates at 13 levels, some 3 million pages of 2,304 bits, in about 5 seconds on four
+That tries five rates at 13 levels, 3.6 million pages of 2,304 bits, in about 5 seconds on four
 cores. It prints a table for each code, and ends:
 
     Target: at most 1.00e-04 of pages fail at 10.00 dB
