@@ -1,86 +1,218 @@
 // A layered offset min-sum decoder in saturating 8-bit arithmetic. A layer's 64 checks share
 // no bit, so they run side by side, one in each vector lane.
+//
+// A word's totals are its bits' readings, plus the latest message from each check. They're left as
+// the last layer rotated them, so that a block costs one rotation and not two.
 import masks
-import ./code { Block, Code, Shift, word_bits }
+import cpu/simd512
+import ./code { Code, Shift, word_bits }
 import ./crystal { SoftWord }
 
-const max_message: u8 = 31
+// A check's message is the least magnitude among its other bits, weakened by one step. So capping
+// the magnitudes here keeps the messages within 6 bits.
+const max_magnitude = 32
+type Magnitude = u8 where it <= max_magnitude
+const greatest: [Magnitude; word_bits] = [max_magnitude; word_bits]
 
-// The totals for one word of the page: each bit's reading, plus the latest message from each check.
-//
-// They're left as the last layer rotated them, so that lane k is bit (k + turn) % 64. They're also
-// stored twice over, which makes the next rotation a single unaligned load.
-type Totals { twice: [i8; 2 * word_bits], turn: Shift }
+// A block of the code, with the rotation that takes its word's totals from the layer before.
+data Edge { column: u32, turn: Turn }
+type Turn = u8 where it < word_bits
 
 // The working memory for one code, which can be reused from page to page.
 pub type Decoder {
-  totals: List<Totals>,
-  messages: List<SoftWord>,  // from checks to bits, for each block in order
+  degrees: List<Size>,      // how many edges each layer has
+  first_edges: List<Edge>,  // for the first iteration, which starts from totals that aren't rotated
+  later_edges: List<Edge>,
+  turns: List<Shift>,        // how far each word's totals are rotated at the end of an iteration
+  messages: List<SoftWord>,  // from checks to bits, for each edge
 }
+  where messages.size == first_edges.size,
+    messages.size == later_edges.size,
+    every edge in first_edges { edge.column < turns.size },
+    every edge in later_edges { edge.column < turns.size }
 
 pub fn Decoder.new(code: Code) -> Decoder {
+  var turns = List<Shift>.filled(code.words, 0)
+  first_edges = edges_of(code, edit turns)
+  later_edges = edges_of(code, edit turns)
   Decoder {
-    totals: List.filled(code.words, Totals { twice: [0; 2 * word_bits], turn: 0 }),
-    messages: List.filled(code.layers.sum(layer => layer.size), [0; word_bits]),
+    degrees: code.layers.map(layer => layer.size),
+    messages: List.filled(first_edges.size, [0; word_bits]),
+    first_edges,
+    later_edges,
+    turns,
   }
 }
 
+// Follows each word's rotation through one iteration.
+fn edges_of(code: Code, edit turns: [Shift]) -> List<Edge> {
+  var edges = List<Edge>()
+  for layer in code.layers {
+    for block in layer {
+      turn = (block.shift - turns[block.column]).floor_mod(word_bits)
+      edges.push(Edge { column: u32(block.column), turn: u8(turn) })
+      turns[block.column] = block.shift
+    }
+  }
+
+  edges
+}
+
 // Leaves its best guess in `page`, and returns whether it calls that page good. It stops at the
-// first codeword that it reaches, which may not be the one that was written.
+// first codeword that it reaches, which may not be the one that was written. `totals` starts as the
+// page's readings, and is used up.
 pub fn Decoder.decode(
   edit self,
   code: Code,
-  soft: [SoftWord],
+  edit totals: [SoftWord],
   max_iterations: Size,
   edit page: [u64],
 ) -> Bool {
-  require soft.size == code.words, page.size == code.words, @totals.size == code.words
-  claim result == code.is_codeword(page)
+  require totals.size == code.words, page.size == code.words, @turns.size == code.words
+  tested claim result == code.is_codeword(page)
 
-  @start(soft)
   var iterations = 0
   loop {
-    decide(@totals, edit page)
-    if code.is_codeword(page) { return true }
-    if iterations == max_iterations { return false }
-    @iterate(code)
+    is_first = iterations == 0
+    if iterations == max_iterations or @first_layer_holds(totals, is_first) {
+      @decide(totals, is_first, edit page)
+      if code.is_codeword(page) { return true }
+      if iterations == max_iterations { return false }
+    }
+
+    if is_first { @first_iteration(edit totals) } else { @later_iteration(edit totals) }
     iterations += 1
   }
 }
 
-simd fn Decoder.start(edit self, soft: [SoftWord]) {
-  for column, word in soft { @totals[column].store(word, 0) }
-  @messages.fill([0; word_bits])
+// Most pages that aren't yet codewords fail this, which is much quicker than deciding every word.
+simd fn Decoder.first_layer_holds(self, totals: [SoftWord], is_first: Bool) -> Bool {
+  require totals.size == @turns.size
+
+  simd512.enable()
+
+  edges = if is_first { @first_edges[..] } else { @later_edges[..] }
+  var signs = [i8(0); word_bits]
+  for edge in edges[..@degrees[0]] {
+    total = rotated(totals[edge.column], edge.turn)
+    for k in 0..word_bits { signs[k] ^= total[k] }
+  }
+
+  masks.bitmask_x64(k => signs[k] < 0) == 0
 }
 
-simd fn decide(totals: [Totals], edit page: [u64]) {
-  require page.size == totals.size
+simd fn Decoder.decide(self, totals: [SoftWord], is_first: Bool, edit page: [u64]) {
+  require page.size == totals.size, @turns.size == totals.size
 
-  for column, word in totals {
-    page[column] = masks.bitmask_x64(k => word.twice[k] < 0).rotate_left(word.turn)
+  simd512.enable()
+
+  for column, total in totals {
+    signs = masks.bitmask_x64(k => total[k] < 0)
+    page[column] = if is_first { signs } else { signs.rotate_left(@turns[column]) }
   }
 }
 
-simd fn Decoder.iterate(edit self, code: Code) {
-  var first = 0
-  for layer in code.layers {
-    update_layer(layer, edit @totals, edit @messages[first..first + layer.size])
-    first += layer.size
+simd fn Decoder.first_iteration(edit self, edit totals: [SoftWord]) {
+  require totals.size == @turns.size
+
+  simd512.enable()
+  iterate(@degrees, @first_edges, edit totals, edit @messages, is_first: true)
+}
+
+simd fn Decoder.later_iteration(edit self, edit totals: [SoftWord]) {
+  require totals.size == @turns.size
+
+  simd512.enable()
+  iterate(@degrees, @later_edges, edit totals, edit @messages, is_first: false)
+}
+
+// The first iteration has no messages to take back, so it never reads the last page's.
+inline fn iterate(
+  degrees: [Size],
+  all_edges: [Edge],
+  edit totals: [SoftWord],
+  edit all_messages: [SoftWord],
+  is_first: Bool,
+) {
+  require all_messages.size == all_edges.size
+
+  var start: Size = 0
+  for degree in degrees {
+    edges = all_edges[start..start + degree]
+    edit messages = all_messages[start..start + degree]
+    match degree {
+      4 => update_short_layer<4>(edges, edit totals, edit messages, is_first)
+      5 => update_short_layer<5>(edges, edit totals, edit messages, is_first)
+      6 => update_short_layer<6>(edges, edit totals, edit messages, is_first)
+      7 => update_short_layer<7>(edges, edit totals, edit messages, is_first)
+      8 => update_short_layer<8>(edges, edit totals, edit messages, is_first)
+      9 => update_short_layer<9>(edges, edit totals, edit messages, is_first)
+      10 => update_short_layer<10>(edges, edit totals, edit messages, is_first)
+      11 => update_short_layer<11>(edges, edit totals, edit messages, is_first)
+      12 => update_short_layer<12>(edges, edit totals, edit messages, is_first)
+      13 => update_short_layer<13>(edges, edit totals, edit messages, is_first)
+      14 => update_short_layer<14>(edges, edit totals, edit messages, is_first)
+      15 => update_short_layer<15>(edges, edit totals, edit messages, is_first)
+      else => update_any_layer(edges, edit totals, edit messages, is_first)
+    }
+
+    start += degree
   }
 }
 
-inline fn update_layer(layer: [Block], edit totals: [Totals], edit messages: [SoftWord]) {
-  require messages.size == layer.size
+// Holds the whole layer in registers. The least magnitude among a bit's others is the lesser of
+// the least before it and the least after it.
+inline fn update_short_layer<n>(
+  edges: [Edge],
+  edit totals: [SoftWord],
+  edit messages: [SoftWord],
+  is_first: Bool,
+) {
+  require edges.size == n, messages.size == n
 
-  // Take this layer's old messages out of the totals, and keep what's left in their place. For each
-  // check, find the two least magnitudes of those, and the product of their signs.
-  var least = [u8(255); word_bits], second = [u8(255); word_bits], signs = [i8(0); word_bits]
-  for at, block in layer {
-    var rest = totals[block.column].load(block.shift)
-    for k in 0..word_bits { rest[k] = rest[k].saturating_sub(messages[at][k]) }
+  var rests = [[i8(0); word_bits]; n], before = [greatest; n]
+  var least = greatest, signs = [i8(0); word_bits]
+  for at in 0..n {
+    rests[at] = rest_of(totals, edges[at], messages[at], is_first)
+    before[at] = least
     for k in 0..word_bits {
-      second[k] = min(second[k], max(least[k], rest[k].abs()))
-      least[k] = min(least[k], rest[k].abs())
+      least[k] = min(least[k], rests[at][k].abs())
+      signs[k] ^= rests[at][k]
+    }
+  }
+
+  var after = [u8(0); word_bits]
+  for at in reverse 0..n {
+    var total = copy rests[at], message = [i8(0); word_bits]
+    for k in 0..word_bits {
+      others = if at == n - 1 { before[at][k] } else { min(before[at][k], after[k]) }
+      after[k] = if at == n - 1 { total[k].abs() } else { min(after[k], total[k].abs()) }
+      message[k] = with_sign(strength_of(others), signs[k] ^ total[k])
+      total[k] = total[k].saturating_add(message[k])
+    }
+
+    messages[at] = message
+    totals[edges[at].column] = total
+  }
+}
+
+// Keeps only each check's two least magnitudes, which takes fewer stores in a long layer.
+inline fn update_any_layer(
+  edges: [Edge],
+  edit totals: [SoftWord],
+  edit messages: [SoftWord],
+  is_first: Bool,
+) {
+  require messages.size == edges.size
+
+  var least = greatest, second = greatest, signs = [i8(0); word_bits]
+  for at, edge in edges {
+    rest = rest_of(totals, edge, messages[at], is_first)
+    for k in 0..word_bits {
+      lesser = min(least[k], rest[k].abs())
+      greater = least[k] ^ rest[k].abs() ^ lesser  // `max` would wait for the unit that does `min`.
+      least[k] = lesser
+      second[k] = min(second[k], greater)
       signs[k] ^= rest[k]
     }
 
@@ -89,38 +221,58 @@ inline fn update_layer(layer: [Block], edit totals: [Totals], edit messages: [So
 
   var for_most = [i8(0); word_bits], for_least = [i8(0); word_bits]
   for k in 0..word_bits {
-    for_most[k] = strength_of(least[k])
-    for_least[k] = strength_of(second[k])
+    for_most[k] = with_sign(strength_of(least[k]), signs[k])
+    for_least[k] = with_sign(strength_of(second[k]), signs[k])
   }
 
-  // Tell each bit what the check's other bits say of it.
-  for at, block in layer {
+  for at, edge in edges {
     var total = copy messages[at], message = [i8(0); word_bits]
     for k in 0..word_bits {
-      strength = if total[k].abs() == least[k] { for_least[k] } else { for_most[k] }
-      message[k] = if (signs[k] ^ total[k]) < 0 { 0 -% strength } else { strength }
+      if_positive = if total[k].abs() == least[k] { for_least[k] } else { for_most[k] }
+      message[k] = with_sign(if_positive, total[k])
       total[k] = total[k].saturating_add(message[k])
     }
 
     messages[at] = message
-    totals[block.column].store(total, block.shift)
+    totals[edge.column] = total
   }
+}
+
+// Returns what's left of an edge's totals without its own last message.
+inline fn rest_of(totals: [SoftWord], edge: Edge, message: SoftWord, is_first: Bool) -> SoftWord {
+  var rest = rotated(totals[edge.column], edge.turn)
+  if not is_first {
+    for k in 0..word_bits { rest[k] = rest[k].saturating_sub(message[k]) }
+  }
+
+  rest
 }
 
 // Min-sum overstates how sure a check is, so each message is weakened by one step, which is half a
 // nat. Scaling would do that too, but it makes messages die away along the parity staircase, and
 // that gives low-rate codes a floor.
-inline fn strength_of(magnitude: u8) -> i8 { i8(min(magnitude.saturating_sub(1), max_message)) }
+inline fn strength_of(magnitude: Magnitude) -> i8 { i8(magnitude.saturating_sub(1)) }
 
-inline fn Totals.load(self, shift: Shift) -> SoftWord {
-  offset = (shift - @turn) & (word_bits - 1)
-  var word = [i8(0); word_bits]
-  for k in 0..word_bits { word[k] = @twice[offset + k] }
-  word
+// `sign < 0` compiles to an instruction that waits for the busiest unit, and this test doesn't.
+inline fn with_sign(value: i8, sign: i8) -> i8 {
+  if sign <= -1 { 0 -% value } else { value }
 }
 
-inline fn Totals.store(edit self, word: SoftWord, turn: Shift) {
-  for k in 0..word_bits { @twice[k] = word[k] }
-  for k in 0..word_bits { @twice[word_bits + k] = word[k] }
-  @turn = turn
+// For each turn, the lane that each lane is taken from.
+const rotations = all_rotations()
+
+fn all_rotations() -> [[u8; word_bits]; word_bits] {
+  var sources = [[u8(0); word_bits]; word_bits]
+  for turn in 0..word_bits {
+    for k in 0..word_bits { sources[turn][k] = u8((k + turn) % word_bits) }
+  }
+
+  sources
+}
+
+inline fn rotated(word: SoftWord, turn: Turn) -> SoftWord {
+  (lanes, sources) = (copy word, copy rotations[turn])
+  var turned = [i8(0); word_bits]
+  for k in 0..word_bits { turned[k] = lanes[Int(sources[k] & (word_bits - 1))] }
+  turned
 }

@@ -41,9 +41,14 @@ fn signs_of(totals: [Int]) -> List<u64> {
 
 const small = builder.build(Shape { words: 8, layers: 4, weight: 4 }, 1) else panic("no code")
 
-fn decoded(edit decoder: Decoder, soft: [SoftWord], max_iterations: Size) -> (Bool, List<u64>) {
-  var page = List.filled(small.words, u64(0))
-  is_good = decoder.decode(small, soft, max_iterations, edit page)
+fn decoded(
+  edit decoder: Decoder,
+  soft: [SoftWord],
+  max_iterations: Size,
+  code: Code = small,
+) -> (Bool, List<u64>) {
+  var totals = copy soft, page = List.filled(code.words, u64(0))
+  is_good = decoder.decode(code, edit totals, max_iterations, edit page)
   (is_good, page)
 }
 
@@ -82,6 +87,20 @@ test "totals saturate as in the plain version" (iterations: Iterations, seed: u6
   }
 
   expect decoded(edit decoder, soft, iterations) == plain_decode(small, soft, iterations)
+}
+
+// These codes' layers have from 2 to 18 blocks, and each short length has its own code.
+test "layers of every length decode as in the plain version" {
+  (data_words, weight) = each((1, 1), (2, 3), (4, 3), (6, 3), (8, 3), (10, 3), (12, 3), (15, 3))
+  code = builder.build(Shape { words: 3 + data_words, layers: 3, weight }, 1) else panic("no code")
+  var rng = random.new(data_words), decoder = Decoder.new(code)
+  page = encoder.encode(code, List.filled_by(data_words, _ => rng.next()))
+  var soft = soft_of(page, each(6, 127))
+  for _ in 0..4 * code.words {
+    soft[rng.below(code.words)][rng.below(64)] = i8.wrap(rng.next())
+  }
+
+  expect decoded(edit decoder, soft, 3, code) == plain_decode(code, soft, 3)
 }
 
 test "a few flipped bits are corrected, but not without an iteration" {

@@ -65,7 +65,7 @@ fn try_pages(
     for edit word in data { word = rng.next() }
     written = encoder.encode(code, data)
     crystal.read(written, edit rng, edit soft)
-    is_good = decoder.decode(code, soft, effort.iterations, edit decoded)
+    is_good = decoder.decode(code, edit soft, effort.iterations, edit decoded)
     trials.push(Trial {
       outcome: judge(written, decoded, is_good),
       wrong_bits: differing_bits(data, decoded[code.parity_words()..]),

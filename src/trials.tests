@@ -11,7 +11,7 @@ fn plain_measure(code: Code, crystal: Crystal, effort: Effort, seed: u64) -> Tal
     var soft = List.filled(code.words, [i8(0); 64]), decoded = List.filled(code.words, u64(0))
     written = encoder.encode(code, List.filled_by(code.data_words(), _ => rng.next()))
     crystal.read(written, edit rng, edit soft)
-    is_good = decoder.decode(code, soft, effort.iterations, edit decoded)
+    is_good = decoder.decode(code, edit soft, effort.iterations, edit decoded)
     pages += 1
     if decoded != written { failures += 1 }
     if decoded != written and is_good { wrong_codewords += 1 }
