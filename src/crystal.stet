@@ -8,8 +8,6 @@
 // So a pixel's level depends only on its scene: its own bit, and how many neighbors are lit. The
 // chance of each level in each scene is worked out once, and a pixel is then read by one lookup.
 import math { pi }
-import random
-import cpu/simd
 import ./alias
 import ./code { word_bits }
 
@@ -28,14 +26,14 @@ pub type SoftWord = [i8; word_bits]
 pub const max_soft = 15
 const soft_per_nat = 2.0
 
-const levels = alias.outcomes
+pub const levels = alias.outcomes
 const levels_per_amplitude = 24.0
-const neighbor_counts = 5
+pub const neighbor_counts = 5
 const scenes = 2 * neighbor_counts
 
 pub type Crystal {
-  slots: [u32; scenes * levels],  // an alias table for each scene
-  soft_of_level: [i8; levels],
+  pub readonly slots: [u32; scenes * levels],  // an alias table for each scene
+  pub readonly soft_of_level: [i8; levels],
   pub readonly raw_error_rate: F64,  // of the bits inside a random page, before decoding
 }
 
@@ -101,45 +99,4 @@ fn rice_cdf(radius: F64, amplitude: F64, sigma: F64) -> F64 {
   }
 
   sum * step / (scale * pi.sqrt())
-}
-
-// Reads the page through fresh noise. Beyond its edges everything is dark.
-pub simd fn Crystal.read(self, page: [u64], edit rng: random.Rng, edit soft: [SoftWord]) {
-  require soft.size == page.size
-
-  simd.enable_gathers()
-
-  var draws = [u32(0); word_bits], seen = [u8(0); word_bits]
-  soft_of_level = @soft_of_level
-  for row, word in page {
-    for pair in 0..word_bits / 2 {
-      bits = rng.next()
-      draws[2 * pair] = u32.wrap(bits)
-      draws[2 * pair + 1] = u32(bits >> 32)
-    }
-
-    scene = scenes_of(page.get(row - 1) else 0, word, page.get(row + 1) else 0)
-    for k in 0..word_bits {
-      entry = @slots[Int(u32(scene[k]) * levels + alias.slot_of(draws[k]))]
-      seen[k] = u8(alias.outcome(draws[k], entry))
-    }
-
-    for k in 0..word_bits { soft[row][k] = soft_of_level[Int(seen[k] & (levels - 1))] }
-  }
-}
-
-inline fn scenes_of(above: u64, word: u64, below: u64) -> [u8; word_bits] {
-  var scene = [u8(0); word_bits]
-  add_where_lit(edit scene, word, neighbor_counts)
-  add_where_lit(edit scene, above, 1)
-  add_where_lit(edit scene, below, 1)
-  add_where_lit(edit scene, word <<% 1, 1)
-  add_where_lit(edit scene, word >> 1, 1)
-  scene
-}
-
-inline fn add_where_lit(edit sums: [u8; word_bits], word: u64, amount: u8) {
-  for k in 0..word_bits {
-    sums[k] += if (word >> k) & 1 == 1 { amount } else { 0 }
-  }
 }

@@ -1,3 +1,6 @@
+import random
+import ./plain_detector
+
 // The crystal as the top of crystal.stet describes it, with no tables.
 fn plain_level(page: [u64], row: Int, x: Int, snr_db: F64, blur: F64, edit rng: random.Rng) -> Int {
   neighbors = [(row - 1, x), (row + 1, x), (row, x - 1), (row, x + 1)]
@@ -22,7 +25,7 @@ test "each pixel reads as it would by simulating the light" {
   // For each pixel, the differences between the two have to add up to no more than chance allows.
   var sums = [0; 3 * 64], squares = [0; 3 * 64]
   for _ in 0..1000 {
-    crystal.read(page, edit rng, edit soft)
+    plain_detector.read(crystal, page, edit rng, edit soft)
     for at in 0..3 * 64 {
       level = plain_level(page, at / 64, at % 64, snr_db, blur, edit rng)
       difference = Int(soft[at / 64][at % 64]) - crystal.soft_of_level[level]
@@ -38,7 +41,7 @@ test "soft values are honest odds, and the raw error rate is what's seen" {
   crystal = Crystal.new(7, 0.0)
   var rng = random.new(2), soft = List.filled(2000, [i8(0); 64])
   page = List.filled_by(soft.size, _ => rng.next())
-  crystal.read(page, edit rng, edit soft)
+  plain_detector.read(crystal, page, edit rng, edit soft)
 
   var right = [0; max_soft + 1], wrong = [0; max_soft + 1]
   for row, word in soft {
@@ -76,7 +79,7 @@ test "every crystal in range can be made" (snr: Snr, blur: Blur) {
 
 test "the cleanest crystal reads every bit right, and is sure of it" (page: [u64; 3]) {
   var rng = random.new(3), soft = List.filled(3, [i8(0); 64])
-  Crystal.new(30, 0.0).read(page, edit rng, edit soft)
+  plain_detector.read(Crystal.new(30, 0.0), page, edit rng, edit soft)
   for row, word in soft {
     for x, value in word {
       expect value == if is_lit(page, row, x) { -15 } else { 15 }

@@ -3,6 +3,7 @@ import ./builder { Shape }
 import ./crystal { Crystal, Decibels }
 import ./encoder
 import ./matrix
+import ./plain_detector
 
 // Layered min-sum, one check and one bit at a time. Returns its verdict and its page.
 fn plain_decode(code: Code, soft: [SoftWord], max_iterations: Int) -> (Bool, List<u64>) {
@@ -74,7 +75,12 @@ test "noisy pages decode as in the plain version, one after another" (
   crystal = Crystal.new(Decibels.units(units), 0.05)
   var rng = random.new(seed), decoder = Decoder.new(small), soft = List.filled(8, [i8(0); 64])
   for _ in 0..2 {
-    crystal.read(encoder.encode(small, List.filled_by(4, _ => rng.next())), edit rng, edit soft)
+    plain_detector.read(
+      crystal,
+      encoder.encode(small, List.filled_by(4, _ => rng.next())),
+      edit rng,
+      edit soft,
+    )
     expect decoded(edit decoder, soft, iterations) == plain_decode(small, soft, iterations)
   }
 }

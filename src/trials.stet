@@ -3,11 +3,12 @@
 // Each page has its own random numbers, which depend only on the seed and the page's number, and
 // pages are counted in order of their numbers. So it can't matter which thread tried which.
 import parallel
-import random
 import ./code { Code, word_bits }
 import ./crystal { Crystal }
 import ./decoder { Decoder }
+import ./detector { Detector }
 import ./encoder
+import ./streams { Streams, lanes }
 
 pub type Count = Int where it >= 1, "has to be at least 1"
 
@@ -29,6 +30,7 @@ pub fn measure(code: Code, crystal: Crystal, effort: Effort, seed: u64) -> Tally
   claim 1 <= result.pages <= effort.pages and result.failures <= effort.failures
   claim result.pages == effort.pages or result.failures == effort.failures
 
+  detector = Detector.new(crystal)
   var tally = Tally {}
   loop {
     // Pages past the last failure are wasted, so a round is small beside the work done so far.
@@ -36,7 +38,7 @@ pub fn measure(code: Code, crystal: Crystal, effort: Effort, seed: u64) -> Tally
     round = min((first / 4).clamp(min_round_pages, max_round_pages), effort.pages - first)
     batches = parallel.filled_by(round.ceil_div(batch_pages), batch => {
       start = batch * batch_pages
-      try_pages(code, crystal, effort, seed, first + start, min(batch_pages, round - start))
+      try_pages(code, detector, effort, seed, first + start, min(batch_pages, round - start))
     })
 
     for trials in batches {
@@ -50,26 +52,37 @@ pub fn measure(code: Code, crystal: Crystal, effort: Effort, seed: u64) -> Tally
 
 fn try_pages(
   code: Code,
-  crystal: Crystal,
+  detector: Detector,
   effort: Effort,
   seed: u64,
   first: Int,
   count: Int,
 ) -> List<Trial> {
   var decoder = Decoder.new(code), trials = List<Trial>()
-  var data = List.filled(code.data_words(), u64(0))
-  var soft = List.filled(code.words, [i8(0); word_bits])
+  var data = List.filled(lanes, List.filled(code.data_words(), u64(0)))
+  var pages = List.filled(code.words, [u64(0); lanes])
+  var soft = List.filled(lanes * code.words, [i8(0); word_bits])
   var decoded = List.filled(code.words, u64(0))
-  for number in first..first + count {
-    var rng = random.stream(seed, number)
-    for edit word in data { word = rng.next() }
-    written = encoder.encode(code, data)
-    crystal.read(written, edit rng, edit soft)
-    is_good = decoder.decode(code, edit soft, effort.iterations, edit decoded)
-    trials.push(Trial {
-      outcome: judge(written, decoded, is_good),
-      wrong_bits: differing_bits(data, decoded[code.parity_words()..]),
-    })
+  for start in 0..count by lanes {
+    var streams = Streams.new(seed, first + start)
+    for column in 0..code.data_words() {
+      for lane, word in streams.next() { data[lane][column] = word }
+    }
+
+    written = data.map(words => encoder.encode(code, words))
+    for lane, page in written {
+      for column, word in page { pages[column][lane] = word }
+    }
+
+    detector.read(pages, streams, edit soft)
+    for lane in 0..min(lanes, count - start) {
+      edit totals = soft.chunk(lane, code.words)
+      is_good = decoder.decode(code, edit totals, effort.iterations, edit decoded)
+      trials.push(Trial {
+        outcome: judge(written[lane], decoded, is_good),
+        wrong_bits: differing_bits(data[lane], decoded[code.parity_words()..]),
+      })
+    }
   }
 
   trials

@@ -1,0 +1,55 @@
+// Eight of `random`'s streams side by side, one in each vector lane. They give exactly the numbers
+// that `random.stream` does, which are xoshiro256**'s, seeded by SplitMix64.
+
+pub const lanes = 8
+
+// One number from each stream, or one word from each of the pages that they're for.
+pub type Words = [u64; lanes]
+
+// The usual state (a, b, c, d) is kept as b, and the next step's b, a and b ^ d. That gives the
+// same numbers, and a step takes one instruction less.
+pub type Streams { b: Words, next_b: Words, next_a: Words, next_mix: Words }
+
+const splitmix_step: u64 = 0x9e37_79b9_7f4a_7c15
+
+// Returns the seed's streams from number `first` on.
+pub inline fn Streams.new(seed: u64, first: Int) -> Streams {
+  var streams = Streams {
+    b: [0; lanes],
+    next_b: [0; lanes],
+    next_a: [0; lanes],
+    next_mix: [0; lanes],
+  }
+
+  for k in 0..lanes {
+    start = seed +% (u64.wrap(first) +% u64(k)) *% 4 *% splitmix_step
+    (a, b, c, d) = (splitmix(start, 1), splitmix(start, 2), splitmix(start, 3), splitmix(start, 4))
+    streams.b[k] = b
+    streams.next_b[k] = a ^ b ^ c
+    streams.next_a[k] = a ^ b ^ d
+    streams.next_mix[k] = a ^ b ^ c ^ (b ^ d).rotate_left(45)
+  }
+
+  streams
+}
+
+inline fn splitmix(start: u64, steps: u64) -> u64 {
+  var bits = start +% steps *% splitmix_step
+  bits = (bits ^ (bits >> 30)) *% 0xbf58_476d_1ce4_e5b9
+  bits = (bits ^ (bits >> 27)) *% 0x94d0_49bb_1331_11eb
+  bits ^ (bits >> 31)
+}
+
+pub inline fn Streams.next(edit self) -> Words {
+  var numbers = [u64(0); lanes]
+  for k in 0..lanes {
+    b = @b[k]
+    numbers[k] = (b *% 5).rotate_left(7) *% 9
+    @b[k] = @next_b[k]
+    @next_b[k] = b ^ (b <<% 17) ^ @next_a[k]
+    @next_a[k] ^= @next_mix[k]
+    @next_mix[k] = @next_mix[k].rotate_left(45) ^ @next_b[k]
+  }
+
+  numbers
+}
