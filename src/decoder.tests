@@ -1,9 +1,9 @@
 import random
 import ./builder { Shape }
 import ./crystal { Crystal, Decibels }
-import ./encoder
 import ./matrix
 import ./plain_detector
+import ./plain_encoder
 
 // Layered min-sum, one check and one bit at a time. Returns its verdict and its page.
 fn plain_decode(code: Code, soft: [SoftWord], max_iterations: Int) -> (Bool, List<u64>) {
@@ -77,7 +77,7 @@ test "noisy pages decode as in the plain version, one after another" (
   for _ in 0..2 {
     plain_detector.read(
       crystal,
-      encoder.encode(small, List.filled_by(4, _ => rng.next())),
+      plain_encoder.encode(small, List.filled_by(4, _ => rng.next())),
       edit rng,
       edit soft,
     )
@@ -87,7 +87,7 @@ test "noisy pages decode as in the plain version, one after another" (
 
 test "totals saturate as in the plain version" (iterations: Iterations, seed: u64) {
   var rng = random.new(seed), decoder = Decoder.new(small)
-  var soft = soft_of(encoder.encode(small, List.filled_by(4, _ => rng.next())), 127)
+  var soft = soft_of(plain_encoder.encode(small, List.filled_by(4, _ => rng.next())), 127)
   for _ in 0..40 {
     soft[rng.below(8)][rng.below(64)] = rng.choice([i8(-128), -1, 0, 127]) else 0
   }
@@ -100,7 +100,7 @@ test "layers of every length decode as in the plain version" {
   (data_words, weight) = each((1, 1), (2, 3), (4, 3), (6, 3), (8, 3), (10, 3), (12, 3), (15, 3))
   code = builder.build(Shape { words: 3 + data_words, layers: 3, weight }, 1) else panic("no code")
   var rng = random.new(data_words), decoder = Decoder.new(code)
-  page = encoder.encode(code, List.filled_by(data_words, _ => rng.next()))
+  page = plain_encoder.encode(code, List.filled_by(data_words, _ => rng.next()))
   var soft = soft_of(page, each(6, 127))
   for _ in 0..4 * code.words {
     soft[rng.below(code.words)][rng.below(64)] = i8.wrap(rng.next())
@@ -110,7 +110,7 @@ test "layers of every length decode as in the plain version" {
 }
 
 test "a few flipped bits are corrected, but not without an iteration" {
-  page = encoder.encode(small, [1, 2, 3, 4])
+  page = plain_encoder.encode(small, [1, 2, 3, 4])
   var damaged = copy page, decoder = Decoder.new(small)
   for word in 0..8 { damaged[word] ^= u64(1) << (7 * word) }
   expect decoded(edit decoder, soft_of(damaged, 6), 20) == (true, page)

@@ -1,23 +1,46 @@
-// Turns data into a page that satisfies every parity check.
-import ./code { Code, syndrome }
+// Turns data into pages that satisfy every parity check, eight pages at a time.
+import cpu/simd512
+import ./code { Block, Code }
+import ./streams { Lane, Words, lanes }
 
-// Returns the page that holds this data: its parity, and then the data itself.
-pub fn encode(code: Code, data: [u64]) -> List<u64> {
-  require data.size == code.data_words()
-  claim result.size == code.words and code.is_codeword(result)
-  claim result[code.parity_words()..] == data
+// Fills in the pages' parity, which comes before their data.
+pub simd fn encode(code: Code, edit pages: [Words]) {
+  require pages.size == code.words
+  tested claim every lane in 0..lanes { code.is_codeword(page_of(pages, lane)) }
+  tested claim pages[code.parity_words()..] == (old pages)[code.parity_words()..]
 
-  var page = List.filled(code.parity_words(), u64(0))
-  page.extend(data)
+  simd512.enable()
 
-  // In the sum of all the layers, each word of parity cancels except one copy of the first.
-  var first: u64 = 0
-  for layer in code.layers { first ^= syndrome(layer, page) }
-  page[0] = first
+  // With the first word of parity left as zero, each layer but the last has one word that's still
+  // zero, and that word makes up what the layer lacks.
+  count = code.parity_words()
+  for word in 0..count { pages[word] = [0; lanes] }
+  for word in 1..count { pages[word] = syndromes(code.layers[word - 1], pages) }
 
-  // Each layer then has one word that's still zero, and that word makes up what the layer lacks.
-  for word in 1..code.parity_words() { page[word] = syndrome(code.layers[word - 1], page) }
+  // What the last layer lacks is the first word. That enters the top layer rotated and the middle
+  // one as it is, and the staircase carries both down.
+  first = syndromes(code.layers[count - 1], pages)
+  pages[0] = first
+  for word in 1..count {
+    for k in 0..lanes {
+      pages[word][k] ^= first[k].rotate_right(1) ^ if word > count / 2 { first[k] } else { 0 }
+    }
+  }
 
-  if not code.is_codeword(page) { panic("an encoded page failed a parity check") }
-  page
+  for layer in code.layers {
+    if syndromes(layer, pages) != [0; lanes] { panic("an encoded page failed a parity check") }
+  }
+}
+
+pub spec fn page_of(pages: [Words], lane: Lane) -> List<u64> { pages.map(words => words[lane]) }
+
+// Returns each page's `code.syndrome`.
+inline fn syndromes(layer: [Block], pages: [Words]) -> Words {
+  var sums = [u64(0); lanes]
+  for block in layer {
+    words = copy pages[block.column]
+    for k in 0..lanes { sums[k] ^= words[k].rotate_right(block.shift) }
+  }
+
+  sums
 }

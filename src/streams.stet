@@ -1,7 +1,9 @@
 // Eight of `random`'s streams side by side, one in each vector lane. They give exactly the numbers
 // that `random.stream` does, which are xoshiro256**'s, seeded by SplitMix64.
+import cpu/simd512
 
 pub const lanes = 8
+pub type Lane = Int where 0 <= it < lanes
 
 // One number from each stream, or one word from each of the pages that they're for.
 pub type Words = [u64; lanes]
@@ -13,7 +15,9 @@ pub type Streams { b: Words, next_b: Words, next_a: Words, next_mix: Words }
 const splitmix_step: u64 = 0x9e37_79b9_7f4a_7c15
 
 // Returns the seed's streams from number `first` on.
-pub inline fn Streams.new(seed: u64, first: Int) -> Streams {
+pub simd fn Streams.new(seed: u64, first: Int) -> Streams {
+  simd512.enable()
+
   var streams = Streams {
     b: [0; lanes],
     next_b: [0; lanes],
@@ -52,4 +56,13 @@ pub inline fn Streams.next(edit self) -> Words {
   }
 
   numbers
+}
+
+// Fills `words` with the streams' next numbers.
+pub simd fn Streams.fill(edit self, edit words: [Words]) {
+  simd512.enable()
+
+  var streams = copy self
+  for at in 0..words.size { words[at] = streams.next() }
+  self = streams
 }

@@ -59,28 +59,22 @@ fn try_pages(
   count: Int,
 ) -> List<Trial> {
   var decoder = Decoder.new(code), trials = List<Trial>()
-  var data = List.filled(lanes, List.filled(code.data_words(), u64(0)))
   var pages = List.filled(code.words, [u64(0); lanes])
   var soft = List.filled(lanes * code.words, [i8(0); word_bits])
-  var decoded = List.filled(code.words, u64(0))
+  var written = List.filled(code.words, u64(0)), decoded = List.filled(code.words, u64(0))
+  parity = code.parity_words()
   for start in 0..count by lanes {
     var streams = Streams.new(seed, first + start)
-    for column in 0..code.data_words() {
-      for lane, word in streams.next() { data[lane][column] = word }
-    }
-
-    written = data.map(words => encoder.encode(code, words))
-    for lane, page in written {
-      for column, word in page { pages[column][lane] = word }
-    }
-
+    streams.fill(edit pages[parity..])
+    encoder.encode(code, edit pages)
     detector.read(pages, streams, edit soft)
     for lane in 0..min(lanes, count - start) {
+      for column, words in pages { written[column] = words[lane] }
       edit totals = soft.chunk(lane, code.words)
       is_good = decoder.decode(code, edit totals, effort.iterations, edit decoded)
       trials.push(Trial {
-        outcome: judge(written[lane], decoded, is_good),
-        wrong_bits: differing_bits(data[lane], decoded[code.parity_words()..]),
+        outcome: judge(written, decoded, is_good),
+        wrong_bits: differing_bits(written[parity..], decoded[parity..]),
       })
     }
   }

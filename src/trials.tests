@@ -2,6 +2,7 @@ import random
 import ./builder { Shape }
 import ./crystal { Decibels }
 import ./plain_detector
+import ./plain_encoder
 
 const small = builder.build(Shape { words: 8, layers: 4, weight: 3 }, 1) else panic("no code")
 
@@ -11,7 +12,7 @@ fn plain_measure(code: Code, crystal: Crystal, effort: Effort, seed: u64) -> Tal
   while pages < effort.pages and failures < effort.failures {
     var rng = random.stream(seed, pages), decoder = Decoder.new(code)
     var soft = List.filled(code.words, [i8(0); 64]), decoded = List.filled(code.words, u64(0))
-    written = encoder.encode(code, List.filled_by(code.data_words(), _ => rng.next()))
+    written = plain_encoder.encode(code, List.filled_by(code.data_words(), _ => rng.next()))
     plain_detector.read(crystal, written, edit rng, edit soft)
     is_good = decoder.decode(code, edit soft, effort.iterations, edit decoded)
     pages += 1
