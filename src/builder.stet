@@ -1,7 +1,9 @@
 // Builds a code by progressive edge growth: each block goes where the shortest cycle that it closes
 // is as long as possible, and where it closes the fewest of those.
+import masks
 import random
-import ./code { Block, Code, Layer, Shift, min_layers, parity_blocks, word_bits }
+import ./code { Block, Code, Layer, Shift, min_layers, parity_blocks }
+import ./graph { Graph, Group }
 
 // `weight` is the number of checks that cover each bit of data.
 pub data Shape { words: Size, layers: Size, weight: Size }
@@ -22,99 +24,72 @@ pub fn build(shape: Shape, seed: u64) -> Code? {
 }
 
 fn propose(shape: Shape, edit rng: random.Rng) -> List<Layer>? {
-  var graph = Graph.new(shape)
-  for layer in 0..shape.layers {
-    for block in parity_blocks(layer, shape.layers) { graph.add(layer, block) }
+  var layers = List.filled_by(shape.layers, layer => parity_blocks(layer, shape.layers))
+  var graph = Graph.new(shape.layers, shape.words)
+  for layer, blocks in layers {
+    for block in blocks { graph.add(layer, block) }
   }
 
   for column in shape.layers..shape.words {
     for _ in 0..shape.weight {
-      (layer, shift) = try graph.best_place(column, edit rng)
+      (layer, shift) = try choose_place(best_checks(layers, edit graph, column), edit rng)
+      layers[layer].push(Block { column, shift })
       graph.add(layer, Block { column, shift })
     }
   }
 
-  graph.layers
+  layers
 }
 
-// A block, as seen from its column.
-data Link { layer: Size, shift: Shift }
+// Returns the checks that the column's bit 0 would best be joined to, in order of their layers.
+// There are none if each would close a four-cycle. The column's other bits see the same graph,
+// rotated.
+fn best_checks(layers: [Layer], edit graph: Graph, column: Size) -> List<Group> {
+  // A path to a check that passes at most one other would close a cycle of at most four.
+  graph.start_search(column)
+  for _ in 0..3 { graph.widen() }
 
-// The blocks that have been placed so far, listed both by layer and by column.
-type Graph { layers: List<Layer>, columns: List<List<Link>> }
-
-fn Graph.new(shape: Shape) -> Graph {
-  Graph { layers: List.filled(shape.layers, Layer()), columns: List.filled(shape.words, []) }
-}
-
-fn Graph.add(edit self, layer: Size, block: Block) {
-  @layers[layer].push(block)
-  @columns[block.column].push(Link { layer, shift: block.shift })
-}
-
-// Chooses the layer and the shift of a column's next block, or none if each closes a four-cycle.
-fn Graph.best_place(self, column: Size, edit rng: random.Rng) -> (Size, Shift)? {
-  routes = @routes_from(column)
-  var places = List<(Size, Shift)>()
-  var best = (Int.max_value(), 0, 0)
-  for layer, blocks in @layers {
-    if @columns[column].any(link => link.layer == layer) { continue }
-    for shift in 0..word_bits {
-      route = routes[layer * word_bits + check_of_bit(0, shift)]
-      if route.checks <= 2 { continue }
-
-      // Layers are filled evenly before anything else, so that no check is left weak.
-      cost = (blocks.size, -route.checks, route.count)
-      if cost < best {
-        best = cost
-        places.clear()
-      }
-
-      if cost == best { places.push((layer, shift)) }
-    }
+  // Layers are filled evenly before anything else, so that no check is left weak.
+  var open = List<Group>(), least_size = Int.max_value()
+  for layer, blocks in layers {
+    if blocks.size > least_size or blocks.last()?.column == column { continue }
+    members = ~graph.reached(layer)
+    if members == 0 { continue }
+    if blocks.size < least_size { open.clear() }
+    least_size = blocks.size
+    open.push(Group { node: layer, members })
   }
 
-  rng.choice(places)
-}
-
-// The shortest paths from a bit to a check: how many checks are on each, and how many there are. A
-// block that joined the two would close `count` cycles of length 2 * `checks`.
-data Route { checks: Int = Int.max_value(), count: Int = 0 }
-
-// Searches breadth first from a column's bit 0, and returns the route to each check. The column's
-// other bits see the same graph, rotated.
-fn Graph.routes_from(self, column: Size) -> List<Route> {
-  var to_checks = List.filled(@layers.size * word_bits, Route {})
-  var to_bits = List.filled(@columns.size * word_bits, Route {})
-  var bits: List<Int> = [column * word_bits]
-  to_bits[column * word_bits] = Route { checks: 0, count: 1 }
-  while not bits.is_empty() {
-    var checks = List<Int>()
-    for bit in bits {
-      route = Route { ..to_bits[bit], checks: to_bits[bit].checks + 1 }
-      for link in @columns[bit / word_bits] {
-        check = link.layer * word_bits + check_of_bit(bit % word_bits, link.shift)
-        if to_checks[check].merge(route) { checks.push(check) }
-      }
+  // Of those, the farthest are the last to be reached, unless some are never reached at all.
+  while not open.is_empty() and not graph.is_exhausted() {
+    for _ in 0..2 { graph.widen() }
+    if open.all(group => group.members & ~graph.reached(group.node) == 0) {
+      return graph.with_fewest_paths(open)  // Each path is a cycle that the block would close.
     }
 
-    bits.clear()
-    for check in checks {
-      for block in @layers[check / word_bits] {
-        bit = block.column * word_bits + (check + block.shift) % word_bits
-        if to_bits[bit].merge(to_checks[check]) { bits.push(bit) }
-      }
-    }
+    for edit group in open { group.members &= ~graph.reached(group.node) }
+    open.retain(group => group.members != 0)
   }
 
-  to_checks
+  open
 }
 
-// Adds paths that have just arrived, unless they're longer. Returns true if they're the first.
-fn Route.merge(edit self, arrived: Route) -> Bool {
-  is_first = @count == 0
-  if is_first { self = arrived } else if arrived.checks == @checks { @count += arrived.count }
-  is_first
-}
+// Picks one of the checks at random, and returns its layer and the shift that joins it to bit 0.
+fn choose_place(checks: [Group], edit rng: random.Rng) -> (Size, Shift)? {
+  if checks.is_empty() { return none }
 
-fn check_of_bit(bit: Int, shift: Shift) -> Int { (bit - shift).floor_mod(word_bits) }
+  var to_skip = rng.below(checks.sum(group => group.members.count_ones()))
+  for group in checks {
+    if to_skip >= group.members.count_ones() {
+      to_skip -= group.members.count_ones()
+      continue
+    }
+
+    // Shift s joins check (64 - s) % 64.
+    var shifts = group.members.reverse_bits().rotate_left(1)
+    for _ in 0..to_skip { shifts = masks.clear_first_set_bit(shifts) }
+    return (group.node, masks.first_set_bit(shifts))
+  }
+
+  panic("the draw is below the number of checks")
+}

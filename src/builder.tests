@@ -1,4 +1,5 @@
 import ./matrix
+import ./plain_builder
 
 type Layers = Int where 3 <= it <= 6
 type DataWords = Int where 1 <= it <= 6
@@ -17,6 +18,26 @@ test "a built code has its shape, and its matrix has no four-cycle" (
   }
 
   expect not matrix.repeats_a_pair(matrix.checks_of(code.layers))
+}
+
+type MoreLayers = Int where 3 <= it <= 12
+type Weight = Int where 1 <= it <= 8
+
+test "the code is the one that the plain search builds" (
+  layers: MoreLayers,
+  data_words: DataWords,
+  weight: Weight,
+  seed: u64,
+) {
+  shape = Shape { words: layers + data_words, layers, weight: min(weight, layers) }
+  expect build(shape, seed)?.layers == plain_builder.build(shape, seed)?.layers
+}
+
+test "and so are the default codes, a sparse one and a crowded one" {
+  set_time_limit(120s)
+  (words, layers, weight) = each((36, 18, 4), (36, 4, 4), (48, 40, 2), (24, 8, 8))
+  shape = Shape { words, layers, weight }
+  expect build(shape, 1)?.layers == plain_builder.build(shape, 1)?.layers
 }
 
 test "the seed settles the code" {

@@ -4,6 +4,7 @@
 import cli
 import cores
 import io
+import parallel
 import system
 import ./builder
 import ./choice { Candidate }
@@ -13,7 +14,7 @@ import ./report
 import ./sweep
 
 fn build_candidates(options: Options) -> List<Code> {
-  options.shapes().map(shape => {
+  parallel.map(options.shapes(), shape => {
     builder.build(shape, options.seed) else fail Unusable { message: report.no_code_found(shape) }
   })
 }
