@@ -61,14 +61,19 @@ fn edges_of(code: Code, edit turns: [Shift]) -> List<Edge> {
 // Leaves its best guess in `page`, and returns whether it calls that page good. It stops at the
 // first codeword that it reaches, which may not be the one that was written. `totals` starts as the
 // page's readings, and is used up.
+//
+// `known` can be any codeword, and doesn't change the answer. It only saves testing the parity of a
+// guess that equals it.
 pub fn Decoder.decode(
   edit self,
   code: Code,
   edit totals: [SoftWord],
   max_iterations: Size,
+  known: [u64],
   edit page: [u64],
 ) -> Bool {
   require totals.size == code.words, page.size == code.words, @turns.size == code.words
+  proved require known.size == code.words and code.is_codeword(known)
   tested claim result == code.is_codeword(page)
 
   var iterations = 0
@@ -76,7 +81,7 @@ pub fn Decoder.decode(
     is_first = iterations == 0
     if iterations == max_iterations or @first_layer_holds(totals, is_first) {
       @decide(totals, is_first, edit page)
-      if code.is_codeword(page) { return true }
+      if page == known or code.is_codeword(page) { return true }
       if iterations == max_iterations { return false }
     }
 

@@ -48,8 +48,9 @@ fn decoded(
   max_iterations: Size,
   code: Code = small,
 ) -> (Bool, List<u64>) {
+  blank = List.filled(code.words, u64(0))
   var totals = copy soft, page = List.filled(code.words, u64(0))
-  is_good = decoder.decode(code, edit totals, max_iterations, edit page)
+  is_good = decoder.decode(code, edit totals, max_iterations, blank, edit page)
   (is_good, page)
 }
 
@@ -107,6 +108,21 @@ test "layers of every length decode as in the plain version" {
   }
 
   expect decoded(edit decoder, soft, 3, code) == plain_decode(code, soft, 3)
+}
+
+test "knowing the page that was written doesn't change the answer" (
+  units: NearThreshold,
+  iterations: Iterations,
+  seed: u64,
+) {
+  var rng = random.new(seed), decoder = Decoder.new(small), soft = List.filled(8, [i8(0); 64])
+  written = plain_encoder.encode(small, List.filled_by(4, _ => rng.next()))
+  plain_detector.read(Crystal.new(Decibels.units(units), 0.05), written, edit rng, edit soft)
+  unaided = decoded(edit decoder, soft, iterations)
+
+  var page = List.filled(8, u64(0))
+  is_good = decoder.decode(small, edit soft, iterations, written, edit page)
+  expect (is_good, page) == unaided
 }
 
 test "a few flipped bits are corrected, but not without an iteration" {

@@ -1,4 +1,5 @@
 // Sweeps a code over the levels of noise.
+import parallel
 import random
 import ./code { Code }
 import ./crystal { Crystal, Snr }
@@ -9,7 +10,7 @@ import ./trials { Effort, Tally }
 pub data Level { snr: Snr, crystal: Crystal }
 
 pub fn measure(code: Code, levels: [Level], effort: Effort, seed: u64) -> Curve {
-  levels.map(level => Point {
+  parallel.map(levels, level => Point {
     snr: level.snr,
     tally: trials.measure(code, level.crystal, effort, seed_for(code, level.snr, seed)),
   })

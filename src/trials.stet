@@ -22,64 +22,81 @@ data Trial { outcome: Outcome, wrong_bits: Size }
 pub data Tally { pages: Int = 0, failures: Int = 0, wrong_codewords: Int = 0, wrong_bits: Int = 0 }
   where 0 <= wrong_codewords <= failures <= pages
 
-const batch_pages = 64
-const min_round_pages = 8 * batch_pages
-const max_round_pages = 1024 * batch_pages
+// A batch is what one thread tries at a time. A full one dwarfs the cost of setting up its memory.
+const max_batch_pages = 32 * lanes
+const min_round_batches = 16
+const max_round_pages = 1024 * max_batch_pages
 
 pub fn measure(code: Code, crystal: Crystal, effort: Effort, seed: u64) -> Tally {
-  claim 1 <= result.pages <= effort.pages and result.failures <= effort.failures
-  claim result.pages == effort.pages or result.failures == effort.failures
+  tested claim 1 <= result.pages <= effort.pages and result.failures <= effort.failures
+  tested claim result.pages == effort.pages or result.failures == effort.failures
 
   detector = Detector.new(crystal)
   var tally = Tally {}
-  loop {
-    // Pages past the last failure are wasted, so a round is small beside the work done so far.
+  while tally.pages < effort.pages {
     first = tally.pages
-    round = min((first / 4).clamp(min_round_pages, max_round_pages), effort.pages - first)
-    batches = parallel.filled_by(round.ceil_div(batch_pages), batch => {
-      start = batch * batch_pages
-      try_pages(code, detector, effort, seed, first + start, min(batch_pages, round - start))
+    round = min(round_pages(tally, effort), effort.pages - first)
+    size = min(round.ceil_div(min_round_batches).round_up(lanes), max_batch_pages)
+    batches = parallel.filled_by(round.ceil_div(size), batch => {
+      pages = min(size, round - batch * size)
+      try_pages(code, detector, Effort { ..effort, pages }, seed, first + batch * size)
     })
 
-    for trials in batches {
-      for trial in trials {
-        tally.add(trial)
-        if tally.pages == effort.pages or tally.failures == effort.failures { return tally }
+    for batch in batches {
+      failures = effort.failures - tally.failures
+      if batch.failures >= failures {
+        // The last failure is in this batch, so it's tried again to stop on that very page.
+        rest = Effort { ..effort, pages: effort.pages - tally.pages, failures }
+        return tally.plus(try_pages(code, detector, rest, seed, tally.pages))
       }
+
+      tally = tally.plus(batch)
     }
   }
+
+  tally
 }
 
-fn try_pages(
-  code: Code,
-  detector: Detector,
-  effort: Effort,
-  seed: u64,
-  first: Int,
-  count: Int,
-) -> List<Trial> {
-  var decoder = Decoder.new(code), trials = List<Trial>()
+// Pages past the last failure are wasted, so a round goes about halfway to where that's expected.
+// It's never shorter than if every page failed.
+fn round_pages(tally: Tally, effort: Effort) -> Count {
+  failures_left = min(effort.failures - tally.failures, max_round_pages)
+  pages_each = (tally.pages / (tally.failures + 1) / 2).clamp(1, max_round_pages)
+  min(failures_left * pages_each, max_round_pages).round_up(lanes)
+}
+
+// Tries the pages from number `first` on, in order, until it reaches either of the effort's limits.
+fn try_pages(code: Code, detector: Detector, effort: Effort, seed: u64, first: Int) -> Tally {
+  var decoder = Decoder.new(code), tally = Tally {}
   var pages = List.filled(code.words, [u64(0); lanes])
   var soft = List.filled(lanes * code.words, [i8(0); word_bits])
-  var written = List.filled(code.words, u64(0)), decoded = List.filled(code.words, u64(0))
+  var all_written = List.filled(lanes * code.words, u64(0))
+  var decoded = List.filled(code.words, u64(0))
   parity = code.parity_words()
-  for start in 0..count by lanes {
-    var streams = Streams.new(seed, first + start)
+  loop {
+    var streams = Streams.new(seed, first + tally.pages)
     streams.fill(edit pages[parity..])
     encoder.encode(code, edit pages)
     detector.read(pages, streams, edit soft)
-    for lane in 0..min(lanes, count - start) {
-      for column, words in pages { written[column] = words[lane] }
+    for column, words in pages {
+      for lane in 0..lanes { all_written[lane * code.words + column] = words[lane] }
+    }
+
+    for lane in 0..lanes {
+      written = all_written.chunk(lane, code.words)
       edit totals = soft.chunk(lane, code.words)
-      is_good = decoder.decode(code, edit totals, effort.iterations, edit decoded)
-      trials.push(Trial {
-        outcome: judge(written, decoded, is_good),
-        wrong_bits: differing_bits(written[parity..], decoded[parity..]),
-      })
+      is_good = decoder.decode(code, edit totals, effort.iterations, written, edit decoded)
+      outcome = judge(written, decoded, is_good)
+      wrong_bits = if outcome is :recovered {
+        0
+      } else {
+        differing_bits(written[parity..], decoded[parity..])
+      }
+
+      tally.add(Trial { outcome, wrong_bits })
+      if tally.pages == effort.pages or tally.failures == effort.failures { return tally }
     }
   }
-
-  trials
 }
 
 fn judge(written: [u64], decoded: [u64], is_good: Bool) -> Outcome {
@@ -109,5 +126,14 @@ fn Tally.add(edit self, trial: Trial) {
     failures: @failures + Int(trial.outcome is not :recovered),
     wrong_codewords: @wrong_codewords + Int(trial.outcome is :wrong_codeword),
     wrong_bits: @wrong_bits + trial.wrong_bits,
+  }
+}
+
+fn Tally.plus(self, later: Tally) -> Tally {
+  Tally {
+    pages: @pages + later.pages,
+    failures: @failures + later.failures,
+    wrong_codewords: @wrong_codewords + later.wrong_codewords,
+    wrong_bits: @wrong_bits + later.wrong_bits,
   }
 }
