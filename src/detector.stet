@@ -46,35 +46,68 @@ pub fn Detector.new(crystal: Crystal) -> Detector {
 // Each number from a stream is two pixels' draws.
 type Draws = [Words; patch_width / 2]
 
-// A patch in which some pixels tied. They're put aside, as a branch on each would be unpredictable.
-data Ties { draws: Draws, pixels: u64, row: Size, patch: PatchNumber }
-type PatchNumber = Int where 0 <= it < patches
+// A branch on each tie would be unpredictable, so ties are put aside until a band of rows is read.
+const band_rows = 8
+const band_patches = band_rows * patches
+type BandPatch = Int where 0 <= it < band_patches
 
-const max_ties = 4 * patches
+// The working memory for reading, which can be reused.
+pub type Band {
+  scenes: [[u64; band_patches]; neighbor_counts],  // as in Scenes
+
+  // For each patch that has ties: its number, its draws, and a mask of the pixels that tied.
+  patches: [BandPatch; band_patches],
+  draws: [Draws; band_patches],
+  ties: [u64; band_patches + 1],
+}
+
+pub fn Band.new() -> Band {
+  Band {
+    scenes: [[0; band_patches]; neighbor_counts],
+    patches: [0; band_patches],
+    draws: [[[0; lanes]; patch_width / 2]; band_patches],
+    ties: [0; band_patches + 1],
+  }
+}
 
 // Reads the pages through fresh noise, and leaves their readings in `soft`, one page after another.
-pub simd fn Detector.read(self, pages: [Words], streams: Streams, edit soft: [SoftWord]) {
+pub simd fn Detector.read(
+  self,
+  pages: [Words],
+  streams: Streams,
+  edit band: Band,
+  edit soft: [SoftWord],
+) {
   require soft.size == lanes * pages.size
 
   simd512.enable()
 
   dark = [u64(0); lanes]
   var noise = copy streams, tie_count: Size = 0
-  var ties = [Ties { draws: [dark; patch_width / 2], pixels: 0, row: 0, patch: 0 }; max_ties]
-  for row, words in pages {
+  for row in 0..pages.size {
+    invariant tie_count <= row % band_rows * patches
+
     above = if row > 0 { copy pages[row - 1] } else { dark }
     below = if row + 1 < pages.size { copy pages[row + 1] } else { dark }
-    scenes = scenes_of(above, words, below)
+    scenes = scenes_of(above, pages[row], below)
+    first = row % band_rows * patches
+    for at in 0..neighbor_counts {
+      for patch in 0..patches { band.scenes[at][first + patch] = scenes[at][patch] }
+    }
+
     var readings = [dark; patches]
     for patch in 0..patches {
+      invariant tie_count <= first + patch
+
       draws = [noise.next(), noise.next(), noise.next(), noise.next()]
-      (reading, tied) = @read_patch(scenes, patch, draws)
+      (reading, ties) = @read_patch(band, first + patch, draws)
       readings[patch] = words_of(reading)
 
-      edit next = ties[tie_count]
-      for pair in 0..patch_width / 2 { next.draws[pair] = draws[pair] }
-      (next.pixels, next.row, next.patch) = (tied, row, patch)
-      tie_count += Int(tied != 0)
+      // The next patch overwrites these, unless something tied.
+      band.patches[tie_count] = first + patch
+      for pair in 0..patch_width / 2 { band.draws[tie_count][pair] = draws[pair] }
+      band.ties[tie_count] = ties
+      tie_count += Int(ties != 0)
     }
 
     for page in 0..lanes {
@@ -84,8 +117,8 @@ pub simd fn Detector.read(self, pages: [Words], streams: Streams, edit soft: [So
       for x in 0..word_bits { soft[page * pages.size + row][x] = i8.wrap(bytes[x]) }
     }
 
-    if tie_count > max_ties - patches or row + 1 == pages.size {
-      for each in ties[..tie_count] { @settle(each, pages, edit soft) }
+    if row % band_rows == band_rows - 1 or row + 1 == pages.size {
+      @settle(band, tie_count, pages.size, edit soft[row - row % band_rows..])
       tie_count = 0
     }
   }
@@ -118,15 +151,10 @@ inline fn scenes_of(above: Words, words: Words, below: Words) -> Scenes {
 }
 
 // Returns the patch's readings, and a mask of the pixels that tied, whose readings may be wrong.
-inline fn Detector.read_patch(
-  self,
-  scenes: Scenes,
-  patch: PatchNumber,
-  draws: Draws,
-) -> (Patch, u64) {
+inline fn Detector.read_patch(self, band: Band, patch: BandPatch, draws: Draws) -> (Patch, u64) {
   (low_bytes, top_bytes) = ends_of(draws)
   var index = [u8(0); patch_pixels]
-  lit = scenes[0][patch]
+  lit = band.scenes[0][patch]
   for k in 0..patch_pixels {
     slot = low_bytes[k] & (levels - 1)
     index[k] = if (lit >> k) & 1 == 1 { slot + levels } else { slot }
@@ -134,8 +162,8 @@ inline fn Detector.read_patch(
 
   var tops = look_up(@tops[0], index), readings = look_up(@alias_readings[0], index)
   for count in 1..neighbor_counts {
-    tops = choose(scenes[count][patch], look_up(@tops[count], index), tops)
-    readings = choose(scenes[count][patch], look_up(@alias_readings[count], index), readings)
+    tops = choose(band.scenes[count][patch], look_up(@tops[count], index), tops)
+    readings = choose(band.scenes[count][patch], look_up(@alias_readings[count], index), readings)
   }
 
   own_readings = look_up(@own_readings, index)
@@ -150,14 +178,7 @@ inline fn Detector.read_patch(
 inline fn ends_of(draws: Draws) -> (Patch, Patch) {
   early = with_ends_inside(bytes_of(draws[0]), bytes_of(draws[1]))
   late = with_ends_inside(bytes_of(draws[2]), bytes_of(draws[3]))
-  var low_bytes = [u8(0); patch_pixels], top_bytes = [u8(0); patch_pixels]
-  for k in 0..patch_pixels {
-    at = k / 8 * 8 + k % 2 * 4 + k % 4 / 2
-    low_bytes[k] = if k % 8 < 4 { early[at] } else { late[at] }
-    top_bytes[k] = if k % 8 < 4 { early[at ^ 3] } else { late[at ^ 3] }
-  }
-
-  (low_bytes, top_bytes)
+  (in_pixel_order(early, late, 0), in_pixel_order(early, late, 3))
 }
 
 // Replaces the middle two bytes of each of `outer`'s draws with the ends of one of `inner`'s.
@@ -170,23 +191,37 @@ inline fn with_ends_inside(outer: [u8; 64], inner: [u8; 64]) -> [u8; 64] {
   ends
 }
 
-// Reads the pixels that tied, by the whole of their draws.
-inline fn Detector.settle(self, ties: Ties, pages: [Words], edit soft: [SoftWord]) {
-  row = ties.row
-  var pixels = ties.pixels
-  while pixels != 0 {
-    at = masks.first_set_bit(pixels)
-    pixels = masks.clear_first_set_bit(pixels)
-    (page, x) = (at / patch_width, ties.patch * patch_width + at % patch_width)
-    word = pages[row][page]
-    var neighbors = bit_at(word <<% 1, x) + bit_at(word >> 1, x)
-    if row > 0 { neighbors += bit_at(pages[row - 1][page], x) }
-    if row + 1 < pages.size { neighbors += bit_at(pages[row + 1][page], x) }
+// Picks each pixel's lowest byte, or with a `flip` of 3 its highest. Two shuffles of one vector
+// each are quicker than one of both.
+inline fn in_pixel_order(early: [u8; 64], late: [u8; 64], flip: Int) -> Patch {
+  var left = [u8(0); patch_pixels], right = [u8(0); patch_pixels]
+  for k in 0..patch_pixels { left[k] = early[low_byte_of(k) ^ flip] }
+  for k in 0..patch_pixels { right[k] = late[low_byte_of(k) ^ flip] }
+  choose(0xf0f0_f0f0_f0f0_f0f0, right, left)
+}
 
-    draw = u32.wrap(ties.draws[at % patch_width / 2][page] >> (at % 2 * 32))
-    scene = bit_at(word, x) * neighbor_counts + neighbors
+inline fn low_byte_of(pixel: Int) -> Int { pixel / 8 * 8 + pixel % 2 * 4 + pixel % 4 / 2 }
+
+// Reads the pixels that tied, by the whole of their draws. `soft` starts at the band's top row.
+inline fn Detector.settle(self, band: Band, tie_count: Size, rows: Size, edit soft: [SoftWord]) {
+  require tie_count <= band_patches
+
+  var next: Size = 0, ties = band.ties[0]
+  while next < tie_count {
+    (at, patch) = (masks.first_set_bit(ties), band.patches[next])
+    var scene = bit_at(band.scenes[0][patch], at) * neighbor_counts
+    for count in 1..neighbor_counts { scene += bit_at(band.scenes[count][patch], at) }
+
+    page = at / patch_width
+    draw = u32.wrap(band.draws[next][at % patch_width / 2][page] >> (at % 2 * 32))
     entry = @crystal.slots[scene * levels + alias.slot_of(draw)]
-    soft[page * pages.size + row][x] = @crystal.soft_of_level[alias.outcome(draw, entry)]
+    x = patch % patches * patch_width + at % patch_width
+    soft[page * rows + patch / patches][x] = @crystal.soft_of_level[alias.outcome(draw, entry)]
+
+    // This moves on without a branch, since it's hard to predict which patches have a second tie.
+    (left, later) = (masks.clear_first_set_bit(ties), band.ties[next + 1])
+    ties = if left == 0 { later } else { left }
+    next += Int(left == 0)
   }
 }
 

@@ -6,7 +6,7 @@ import parallel
 import ./code { Code, word_bits }
 import ./crystal { Crystal }
 import ./decoder { Decoder }
-import ./detector { Detector }
+import ./detector { Band, Detector }
 import ./encoder
 import ./streams { Streams, lanes }
 
@@ -67,7 +67,7 @@ fn round_pages(tally: Tally, effort: Effort) -> Count {
 
 // Tries the pages from number `first` on, in order, until it reaches either of the effort's limits.
 fn try_pages(code: Code, detector: Detector, effort: Effort, seed: u64, first: Int) -> Tally {
-  var decoder = Decoder.new(code), tally = Tally {}
+  var decoder = Decoder.new(code), band = Band.new(), tally = Tally {}
   var pages = List.filled(code.words, [u64(0); lanes])
   var soft = List.filled(lanes * code.words, [i8(0); word_bits])
   var all_written = List.filled(lanes * code.words, u64(0))
@@ -77,7 +77,7 @@ fn try_pages(code: Code, detector: Detector, effort: Effort, seed: u64, first: I
     var streams = Streams.new(seed, first + tally.pages)
     streams.fill(edit pages[parity..])
     encoder.encode(code, edit pages)
-    detector.read(pages, streams, edit soft)
+    detector.read(pages, streams, edit band, edit soft)
     for column, words in pages {
       for lane in 0..lanes { all_written[lane * code.words + column] = words[lane] }
     }
