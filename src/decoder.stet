@@ -14,6 +14,10 @@ const max_magnitude = 32
 type Magnitude = u8 where it <= max_magnitude
 const greatest: [Magnitude; word_bits] = [max_magnitude; word_bits]
 
+// A large page's messages don't fit in the nearest cache, so short layers fetch them this far
+// ahead. In a long layer's loop, the processor does that by itself.
+const prefetch_edges = 24
+
 // A block of the code, with the rotation that takes its word's totals from the layer before.
 data Edge { column: u32, turn: Turn }
 type Turn = u8 where it < word_bits
@@ -180,6 +184,7 @@ inline fn update_short_layer<n>(
   for at in 0..n {
     rests[at] = rest_of(totals, edges[at], messages[at], is_first)
     before[at] = least
+    messages.prefetch(at + prefetch_edges)
     for k in 0..word_bits {
       least[k] = min(least[k], rests[at][k].abs())
       signs[k] ^= rests[at][k]
