@@ -1,17 +1,24 @@
 // Counts a code's cycles of length six, which are the shortest that it can have.
-import ./code { Block, Code, word_bits }
+import ./code { Code, Shift, word_bits }
 
-// A column that two layers share, and how far a path through it moves from check to check.
-data Crossing { column: Size, turn: Int }
+// A way down from one layer to a lower one: the column that they share, and how far a path through
+// it moves from check to check.
+data Crossing { to: Size, column: Size, turn: Int }
 
 pub fn count_six_cycles(code: Code) -> Int {
-  between = code.layers.map(top => code.layers.map(bottom => crossings(top, bottom)))
+  down = crossings_of(code)
   var count = 0
-  for a in 0..code.layers.size {
-    for b in 0..a {
-      if between[a][b].is_empty() { continue }
-      for c in 0..b {
-        count += count_closed(between[a][b], between[b][c], between[c][a])
+  for crossings in down {
+    for x in crossings {
+      for y in down[x.to] {
+        if y.column == x.column { continue }
+
+        // The way back up is a crossing from the top layer to the bottom one, in reverse.
+        for z in crossings[crossings.partition_point(each => each.to < y.to)..] {
+          if z.to != y.to { break }
+          are_distinct = z.column != x.column and z.column != y.column
+          if are_distinct and (x.turn + y.turn - z.turn) % word_bits == 0 { count += 1 }
+        }
       }
     }
   }
@@ -19,23 +26,19 @@ pub fn count_six_cycles(code: Code) -> Int {
   count * word_bits  // A cycle of blocks stands for one cycle through each of a layer's checks.
 }
 
-fn crossings(top: [Block], bottom: [Block]) -> List<Crossing> {
-  top.filter_map(upper => {
-    lower = try bottom.first_where(block => block.column == upper.column)
-    Crossing { column: upper.column, turn: upper.shift - lower.shift }
-  })
-}
-
-fn count_closed(first: [Crossing], second: [Crossing], third: [Crossing]) -> Int {
-  var count = 0
-  for x in first {
-    for y in second {
-      for z in third {
-        are_distinct = x.column != y.column and y.column != z.column and z.column != x.column
-        if are_distinct and (x.turn + y.turn + z.turn) % word_bits == 0 { count += 1 }
+// Returns each layer's crossings, in order of where they lead.
+fn crossings_of(code: Code) -> List<List<Crossing>> {
+  var down = List<List<Crossing>>.filled(code.layers.size, [])
+  var above = List<List<(Size, Shift)>>.filled(code.words, [])
+  for to, layer in code.layers {
+    for block in layer {
+      for (from, shift) in above[block.column] {
+        down[from].push(Crossing { to, column: block.column, turn: shift - block.shift })
       }
+
+      above[block.column].push((to, block.shift))
     }
   }
 
-  count
+  down
 }

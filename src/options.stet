@@ -1,5 +1,6 @@
 // The command line, and the codes and the levels of noise that it asks for.
 import cli
+import parallel
 import ./builder { Shape }
 import ./choice { Target }
 import ./code { min_layers, word_bits }
@@ -62,7 +63,7 @@ pub fn Options.effort(self) -> Effort {
 pub fn Options.levels(self) -> List<Level> {
   var snrs: List<Snr> = [@snr]
   for steps in 0..=(@to - @from).units / @step.units { snrs.push_unique(@from + @step * steps) }
-  snrs.sorted().map(snr => Level { snr, crystal: Crystal.new(snr, @blur) })
+  parallel.map(snrs.sorted(), snr => Level { snr, crystal: Crystal.new(snr, @blur) })
 }
 
 // Returns the candidates' shapes, from the most parity to the least, with no repeats.
