@@ -15,10 +15,15 @@ data Link { node: Size, turn: Shift }
 pub type Graph {
   layers: Size,
   links: List<List<Link>>,
+  start: Size = 0,
+  steps: Size = 0,
   reached: List<u64>,
-  visits: List<Group>,  // what the search has reached, from the nearest to the farthest
-  frontier: Size,       // where the farthest visits start
+  frontier: List<Group> = [],  // what the latest step reached
+  last_frontier: List<Group> = [],
   arriving: List<u64>,  // all zero between steps
+
+  // How many shortest paths lead to each member that's behind the frontier, up to 255.
+  paths: List<[u8; word_bits]>,
 }
 
 pub fn Graph.new(layers: Size, words: Size) -> Graph {
@@ -27,9 +32,8 @@ pub fn Graph.new(layers: Size, words: Size) -> Graph {
     layers,
     links: List.filled(nodes, []),
     reached: List.filled(nodes, 0),
-    visits: [],
-    frontier: 0,
     arriving: List.filled(nodes, 0),
+    paths: List.filled(nodes, [0; word_bits]),
   }
 }
 
@@ -41,83 +45,101 @@ pub fn Graph.add(edit self, layer: Size, block: Block) {
 
 // Starts again from the column's bit 0.
 pub fn Graph.start_search(edit self, column: Size) {
-  start = Group { node: @layers + column, members: 1 }
+  (@start, @steps) = (@layers + column, 0)
+  @frontier.clear()
+  @frontier.push(Group { node: @start, members: 1 })
   @reached.fill(0)
-  @reached[start.node] = start.members
-  @visits.clear()
-  @visits.push(start)
-  @frontier = 0
+  @reached[@start] = 1
+  @paths.fill([0; word_bits])
+  @paths[@start][0] = 1
 }
 
 pub fn Graph.reached(self, node: Size) -> u64 { @reached[node] }
 
-pub fn Graph.is_exhausted(self) -> Bool { @frontier == @visits.size }
+pub fn Graph.is_exhausted(self) -> Bool { @frontier.is_empty() }
 
 // Takes one more step, from bits to checks or from checks to bits.
 pub fn Graph.widen(edit self) {
-  (start, end) = (@frontier, @visits.size)
-  for group in @visits[start..end] {
+  if @steps > 0 { count_capped(@links, @frontier, edit @paths) }
+  @steps += 1
+
+  swap(edit @frontier, edit @last_frontier)
+  @frontier.clear()
+  for group in @last_frontier {
     for link in @links[group.node] { @arriving[link.node] |= group.members.rotate_left(link.turn) }
   }
 
   // A narrow search looks only at its neighbors, and a wide one saves time by looking everywhere.
-  if 8 * (end - start) < @links.size {
-    for at in start..end {
-      for link in 0..@links[@visits[at].node].size { @visit(@links[@visits[at].node][link].node) }
+  if 8 * @last_frontier.size < @links.size {
+    for group in @last_frontier {
+      for link in @links[group.node] {
+        visit(link.node, edit @arriving, edit @reached, edit @frontier)
+      }
     }
   } else {
-    for node in 0..@links.size { @visit(node) }
+    for node in 0..@links.size { visit(node, edit @arriving, edit @reached, edit @frontier) }
   }
-
-  @frontier = end
 }
 
-inline fn Graph.visit(edit self, node: Size) {
-  members = @arriving[node] & ~@reached[node]
-  @arriving[node] = 0
+inline fn visit(node: Size, edit arriving: [u64], edit reached: [u64], edit frontier: List<Group>) {
+  members = replace(edit arriving[node], 0) & ~reached[node]
   if members != 0 {
-    @reached[node] |= members
-    @visits.push(Group { node, members })
+    reached[node] |= members
+    frontier.push(Group { node, members })
   }
 }
 
-// Returns those of the targets that have the fewest shortest paths. They all have to be reached.
-pub fn Graph.with_fewest_paths(self, targets: [Group]) -> List<Group> {
-  // Counts that stop at 255 are quick, and they're enough unless every target has that many.
-  (best, fewest) = least_of(targets, @capped_paths())
-  if fewest < u8.max_value() { best } else { least_of(targets, @exact_paths()).0 }
+// Returns those of the targets that have the fewest shortest paths, and ends the search. They all
+// have to be on the frontier.
+pub fn Graph.with_fewest_paths(edit self, targets: [Group]) -> List<Group> {
+  count_capped(@links, targets, edit @paths)
+  (best, fewest) = least_of(targets, @paths)
+  if fewest < u8.max_value() { return best }
+
+  // Every count is at its cap, so search again with counts that have none.
+  steps = @steps
+  var paths = List.filled(@links.size, [0; word_bits])
+  paths[@start][0] = 1
+  @start_search(@start - @layers)
+  for step in 1..=steps {
+    @widen()
+    groups = if step == steps { targets } else { @frontier[..] }
+    count_paths(@links, groups, edit paths, 0, (a, b) => a + b)
+  }
+
+  least_of(targets, paths).0
 }
 
-simd fn Graph.capped_paths(self) -> List<[u8; word_bits]> {
+simd fn count_capped(links: [List<Link>], groups: [Group], edit paths: [[u8; word_bits]]) {
   simd512.enable()
-  @paths(u8(0), 1, (a, b) => a.saturating_add(b))
+  count_paths(links, groups, edit paths, 0, (a, b) => a.saturating_add(b))
 }
 
-fn Graph.exact_paths(self) -> List<[Int; word_bits]> { @paths(0, 1, (a, b) => a + b) }
-
-// Counts the shortest paths to every member that's been reached. When a member is visited, its only
-// neighbors that have counts are the ones that are a step nearer.
-inline fn Graph.paths<T: Plain>(self, zero: T, one: T, add: fn(T, T) -> T) -> List<[T; word_bits]> {
-  var paths = List.filled(@links.size, [zero; word_bits])
-  paths[@visits[0].node][0] = one
-  for visit in @visits[1..] {
+// Counts the shortest paths to members of the frontier. Their only neighbors that have counts yet
+// are the ones that are a step nearer.
+inline fn count_paths<T: Plain>(
+  links: [List<Link>],
+  groups: [Group],
+  edit paths: [[T; word_bits]],
+  zero: T,
+  add: fn(T, T) -> T,
+) {
+  for group in groups {
     var sums = [zero; word_bits]
-    for link in @links[visit.node] {
+    for link in links[group.node] {
       nearer = copy paths[link.node]
       for k in 0..word_bits {
         sums[k] = add(sums[k], nearer[(k + link.turn) & (word_bits - 1)])
       }
     }
 
-    var counts = copy paths[visit.node]
+    var counts = copy paths[group.node]
     for k in 0..word_bits {
-      counts[k] = if (visit.members >> k) & 1 == 1 { sums[k] } else { counts[k] }
+      counts[k] = if (group.members >> k) & 1 == 1 { sums[k] } else { counts[k] }
     }
 
-    paths[visit.node] = counts
+    paths[group.node] = counts
   }
-
-  paths
 }
 
 // Returns the targets that have the least count, and that count.

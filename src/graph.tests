@@ -1,7 +1,9 @@
-// Returns a finished search from column 0, which meets layer 0. That layer shares `first` columns
-// with layer 1 and `second` with layer 2, and so that's how many paths each of them has to its
-// check 0.
-fn search_of_fans(first: Size, second: Size) -> Graph {
+const one = Group { node: 1, members: 1 }
+const two = Group { node: 2, members: 1 }
+
+// Column 0 meets layer 0, which shares `first` columns with layer 1 and `second` with layer 2. So
+// that's how many paths lead to each of those layers' check 0.
+fn with_fewer_paths(first: Size, second: Size) -> List<Group> {
   var graph = Graph.new(3, 1 + first + second)
   for column in 0..=first + second {
     graph.add(0, Block { column, shift: 0 })
@@ -11,14 +13,13 @@ fn search_of_fans(first: Size, second: Size) -> Graph {
   }
 
   graph.start_search(0)
-  while not graph.is_exhausted() { graph.widen() }
-  graph
+  for _ in 0..3 { graph.widen() }
+  graph.with_fewest_paths([one, two])
 }
 
 test "the fewest paths win, even where there are more than a byte can count" {
   (fewer, more) = each((1, 2), (254, 255), (254, 300), (255, 256), (300, 301))
-  (one, two) = (Group { node: 1, members: 1 }, Group { node: 2, members: 1 })
-  expect search_of_fans(fewer, more).with_fewest_paths([one, two]) == [one]
-  expect search_of_fans(more, fewer).with_fewest_paths([one, two]) == [two]
-  expect search_of_fans(more, more).with_fewest_paths([one, two]) == [one, two]
+  expect with_fewer_paths(fewer, more) == [one]
+  expect with_fewer_paths(more, fewer) == [two]
+  expect with_fewer_paths(more, more) == [one, two]
 }
