@@ -3,6 +3,7 @@
 //
 // A word's totals are its bits' readings, plus the latest message from each check. They're left as
 // the last layer rotated them, so that a block costs one rotation and not two.
+import chip { VectorWidth }
 import masks
 import cpu/simd512
 import ./code { Code, Shift, word_bits }
@@ -24,6 +25,7 @@ type Turn = u8 where it < word_bits
 
 // The working memory for one code, which can be reused from page to page.
 pub type Decoder {
+  width: VectorWidth,
   degrees: List<Size>,      // how many edges each layer has
   first_edges: List<Edge>,  // for the first iteration, which starts from totals that aren't rotated
   later_edges: List<Edge>,
@@ -35,11 +37,12 @@ pub type Decoder {
     every edge in first_edges { edge.column < turns.size },
     every edge in later_edges { edge.column < turns.size }
 
-pub fn Decoder.new(code: Code) -> Decoder {
+pub fn Decoder.new(code: Code, width: VectorWidth) -> Decoder {
   var turns = List<Shift>.filled(code.words, 0)
   first_edges = edges_of(code, edit turns)
   later_edges = edges_of(code, edit turns)
   Decoder {
+    width,
     degrees: code.layers.map(layer => layer.size),
     messages: List.filled(first_edges.size, [0; word_bits]),
     first_edges,
@@ -89,7 +92,7 @@ pub fn Decoder.decode(
       if iterations == max_iterations { return false }
     }
 
-    if is_first { @first_iteration(edit totals) } else { @later_iteration(edit totals) }
+    @iterate(edit totals, is_first)
     iterations += 1
   }
 }
@@ -101,13 +104,12 @@ simd fn Decoder.first_layer_holds(self, totals: [SoftWord], is_first: Bool) -> B
   simd512.enable()
 
   edges = if is_first { @first_edges[..] } else { @later_edges[..] }
-  var signs = [i8(0); word_bits]
+  var syndrome: u64 = 0
   for edge in edges[..@degrees[0]] {
-    total = rotated(totals[edge.column], edge.turn)
-    for k in 0..word_bits { signs[k] ^= total[k] }
+    syndrome ^= sign_bits(totals[edge.column]).rotate_right(Int(edge.turn))
   }
 
-  masks.bitmask_x64(k => signs[k] < 0) == 0
+  syndrome == 0
 }
 
 simd fn Decoder.decide(self, totals: [SoftWord], is_first: Bool, edit page: [u64]) {
@@ -116,27 +118,61 @@ simd fn Decoder.decide(self, totals: [SoftWord], is_first: Bool, edit page: [u64
   simd512.enable()
 
   for column, total in totals {
-    signs = masks.bitmask_x64(k => total[k] < 0)
+    signs = sign_bits(total)
     page[column] = if is_first { signs } else { signs.rotate_left(@turns[column]) }
   }
 }
 
-simd fn Decoder.first_iteration(edit self, edit totals: [SoftWord]) {
-  require totals.size == @turns.size
-
-  simd512.enable()
-  iterate(@degrees, @first_edges, edit totals, edit @messages, is_first: true)
-}
-
-simd fn Decoder.later_iteration(edit self, edit totals: [SoftWord]) {
-  require totals.size == @turns.size
-
-  simd512.enable()
-  iterate(@degrees, @later_edges, edit totals, edit @messages, is_first: false)
-}
+inline fn sign_bits(word: SoftWord) -> u64 { masks.bitmask_x64(k => word[k] < 0) }
 
 // The first iteration has no messages to take back, so it never reads the last page's.
-inline fn iterate(
+fn Decoder.iterate(edit self, edit totals: [SoftWord], is_first: Bool) {
+  require totals.size == @turns.size
+
+  if @width is not :bytes64 {
+    @narrow_iteration(edit totals, is_first)
+  } else if is_first {
+    @first_wide_iteration(edit totals)
+  } else {
+    @later_wide_iteration(edit totals)
+  }
+}
+
+// Narrower vectors have no room for a layer in their registers, and can't shuffle a whole word.
+simd fn Decoder.narrow_iteration(edit self, edit totals: [SoftWord], is_first: Bool) {
+  require totals.size == @turns.size
+
+  var start: Size = 0
+  for degree in @degrees {
+    end = start + degree
+    edit messages = @messages[start..end]
+
+    // Each call is compiled for a constant `is_first`, which keeps the rows out of memory.
+    if is_first {
+      update_any_layer(@first_edges[start..end], edit totals, edit messages, true, is_wide: false)
+    } else {
+      update_any_layer(@later_edges[start..end], edit totals, edit messages, false, is_wide: false)
+    }
+
+    start = end
+  }
+}
+
+simd fn Decoder.first_wide_iteration(edit self, edit totals: [SoftWord]) {
+  require totals.size == @turns.size
+
+  simd512.enable()
+  update_layers(@degrees, @first_edges, edit totals, edit @messages, is_first: true)
+}
+
+simd fn Decoder.later_wide_iteration(edit self, edit totals: [SoftWord]) {
+  require totals.size == @turns.size
+
+  simd512.enable()
+  update_layers(@degrees, @later_edges, edit totals, edit @messages, is_first: false)
+}
+
+inline fn update_layers(
   degrees: [Size],
   all_edges: [Edge],
   edit totals: [SoftWord],
@@ -162,7 +198,7 @@ inline fn iterate(
       13 => update_short_layer<13>(edges, edit totals, edit messages, is_first)
       14 => update_short_layer<14>(edges, edit totals, edit messages, is_first)
       15 => update_short_layer<15>(edges, edit totals, edit messages, is_first)
-      else => update_any_layer(edges, edit totals, edit messages, is_first)
+      else => update_any_layer(edges, edit totals, edit messages, is_first, is_wide: true)
     }
 
     start += degree
@@ -182,7 +218,7 @@ inline fn update_short_layer<n>(
   var rests = [[i8(0); word_bits]; n], before = [greatest; n]
   var least = greatest, signs = [i8(0); word_bits]
   for at in 0..n {
-    rests[at] = rest_of(totals, edges[at], messages[at], is_first)
+    rests[at] = rest_of(rotated(totals[edges[at].column], edges[at].turn), messages[at], is_first)
     before[at] = least
     messages.prefetch(at + prefetch_edges)
     for k in 0..word_bits {
@@ -212,12 +248,15 @@ inline fn update_any_layer(
   edit totals: [SoftWord],
   edit messages: [SoftWord],
   is_first: Bool,
+  is_wide: Bool,
 ) {
   require messages.size == edges.size
 
   var least = greatest, second = greatest, signs = [i8(0); word_bits]
   for at, edge in edges {
-    rest = rest_of(totals, edge, messages[at], is_first)
+    word = totals[edge.column]
+    total = if is_wide { rotated(word, edge.turn) } else { rotated_by_quarters(word, edge.turn) }
+    rest = rest_of(total, messages[at], is_first)
     for k in 0..word_bits {
       lesser = min(least[k], rest[k].abs())
       greater = least[k] ^ rest[k].abs() ^ lesser  // `max` would wait for the unit that does `min`.
@@ -243,14 +282,14 @@ inline fn update_any_layer(
       total[k] = total[k].saturating_add(message[k])
     }
 
-    messages[at] = message
     totals[edge.column] = total
+    messages[at] = message
   }
 }
 
 // Returns what's left of an edge's totals without its own last message.
-inline fn rest_of(totals: [SoftWord], edge: Edge, message: SoftWord, is_first: Bool) -> SoftWord {
-  var rest = rotated(totals[edge.column], edge.turn)
+inline fn rest_of(total: SoftWord, message: SoftWord, is_first: Bool) -> SoftWord {
+  var rest = copy total
   if not is_first {
     for k in 0..word_bits { rest[k] = rest[k].saturating_sub(message[k]) }
   }
@@ -286,3 +325,26 @@ inline fn rotated(word: SoftWord, turn: Turn) -> SoftWord {
   for k in 0..word_bits { turned[k] = lanes[Int(sources[k] & (word_bits - 1))] }
   turned
 }
+
+// Loads the word's quarters in their new order, and then shuffles only within each quarter.
+inline fn rotated_by_quarters(word: SoftWord, turn: Turn) -> SoftWord {
+  (whole, part) = (Int(turn / quarter), turn % quarter)
+  var turned = [i8(0); word_bits]
+  for at in 0..4 {
+    var near = [i8(0); quarter], far = [i8(0); quarter]
+    for k in 0..quarter { near[k] = word[(whole + at) % 4 * quarter + k] }
+    for k in 0..quarter { far[k] = word[(whole + at + 1) % 4 * quarter + k] }
+
+    var mixed = [i8(0); quarter], shuffled = [i8(0); quarter]
+    for k in 0..quarter {
+      mixed[k] = if u8(k) >= part { near[k] } else { far[k] }
+    }
+
+    for k in 0..quarter { shuffled[k] = mixed[Int((u8(k) + part) & (quarter - 1))] }
+    for k in 0..quarter { turned[at * quarter + k] = shuffled[k] }
+  }
+
+  turned
+}
+
+const quarter = word_bits / 4

@@ -2,8 +2,11 @@
 //
 // A pixel's 32 random bits choose a slot of its scene's alias table, and are compared with that
 // slot's entry. The top bytes of the two settle that 255 times in 256, so the tables are cut down
-// to bytes that a vector can look up by shuffles. The pixels that tie are then read one by one.
+// to bytes that a 64-byte vector can look up by shuffles. The pixels that tie are then read one by
+// one.
+import chip { VectorWidth }
 import masks
+import cpu/simd
 import cpu/simd512
 import ./alias
 import ./code { Shift, word_bits }
@@ -20,13 +23,14 @@ type Patch = [u8; patch_pixels]
 type Table = [u8; 2 * levels]
 
 pub type Detector {
+  pub readonly width: VectorWidth,
   crystal: Crystal,
   tops: [Table; neighbor_counts],            // each entry's top byte, by the count of lit neighbors
   alias_readings: [Table; neighbor_counts],  // for a draw that's above the entry
   own_readings: Table,                       // for one that's below it
 }
 
-pub fn Detector.new(crystal: Crystal) -> Detector {
+pub fn Detector.new(crystal: Crystal, width: VectorWidth) -> Detector {
   blank = [u8(0); 2 * levels]
   var tops = [blank; neighbor_counts], alias_readings = [blank; neighbor_counts]
   var own_readings = blank
@@ -40,7 +44,7 @@ pub fn Detector.new(crystal: Crystal) -> Detector {
     }
   }
 
-  Detector { crystal, tops, alias_readings, own_readings }
+  Detector { width, crystal, tops, alias_readings, own_readings }
 }
 
 // Each number from a stream is two pixels' draws.
@@ -71,7 +75,64 @@ pub fn Band.new() -> Band {
 }
 
 // Reads the pages through fresh noise, and leaves their readings in `soft`, one page after another.
-pub simd fn Detector.read(
+pub fn Detector.read(
+  self,
+  pages: [Words],
+  streams: Streams,
+  edit band: Band,
+  edit soft: [SoftWord],
+) {
+  require soft.size == lanes * pages.size
+
+  if @width is :bytes64 {
+    @read_by_shuffles(pages, streams, edit band, edit soft)
+  } else {
+    read_by_gathers(@crystal, pages, streams, edit soft)
+  }
+}
+
+// Narrower vectors can't shuffle a whole table, so they fetch each pixel's entry from memory.
+simd fn read_by_gathers(crystal: Crystal, pages: [Words], streams: Streams, edit soft: [SoftWord]) {
+  require soft.size == lanes * pages.size
+
+  simd.enable_gathers()
+
+  var noise = copy streams, draws = [[u32(0); word_bits]; lanes], seen = [u8(0); word_bits]
+  soft_of_level = crystal.soft_of_level
+  for row, words in pages {
+    for pair in 0..word_bits / 2 {
+      numbers = noise.next()
+      for page in 0..lanes {
+        draws[page][2 * pair] = u32.wrap(numbers[page])
+        draws[page][2 * pair + 1] = u32(numbers[page] >> 32)
+      }
+    }
+
+    for page, word in words {
+      var scene = [u8(0); word_bits]
+      add_where_lit(edit scene, word, neighbor_counts)
+      add_where_lit(edit scene, word <<% 1, 1)
+      add_where_lit(edit scene, word >> 1, 1)
+      add_where_lit(edit scene, if row > 0 { pages[row - 1][page] } else { 0 }, 1)
+      add_where_lit(edit scene, if row + 1 < pages.size { pages[row + 1][page] } else { 0 }, 1)
+      for x in 0..word_bits {
+        entry = crystal.slots[Int(u32(scene[x]) * levels + alias.slot_of(draws[page][x]))]
+        seen[x] = u8(alias.outcome(draws[page][x], entry))
+      }
+
+      edit readings = soft[page * pages.size + row]
+      for x in 0..word_bits { readings[x] = soft_of_level[Int(seen[x] & (levels - 1))] }
+    }
+  }
+}
+
+inline fn add_where_lit(edit sums: [u8; word_bits], word: u64, amount: u8) {
+  for x in 0..word_bits {
+    sums[x] += if (word >> x) & 1 == 1 { amount } else { 0 }
+  }
+}
+
+simd fn Detector.read_by_shuffles(
   self,
   pages: [Words],
   streams: Streams,
