@@ -127,12 +127,12 @@ pub fn syndrome(layer: [Block], page: [u64]) -> u64 {
 }
 
 // Counts the set bits among those that one check covers.
-spec fn ones_in_check(layer: [Block], check: Int, page: [u64]) -> Int {
+pub spec fn ones_in_check(layer: [Block], check: Int, page: [u64]) -> Int {
   layer.count(block => {
     page.get(block.column) is some(word) and bit_of(word, (check + block.shift) % word_bits)
   })
 }
 
-spec fn bit_of(word: u64, index: Int) -> Bool {
+pub spec fn bit_of(word: u64, index: Int) -> Bool {
   0 <= index < word_bits and (word >> index) & 1 == 1
 }

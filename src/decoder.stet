@@ -81,7 +81,7 @@ pub fn Decoder.decode(
 ) -> Bool {
   require totals.size == code.words, page.size == code.words, @turns.size == code.words
   proved require known.size == code.words and code.is_codeword(known)
-  tested claim result == code.is_codeword(page)
+  claim result == code.is_codeword(page)
 
   var iterations = 0
   loop {

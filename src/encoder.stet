@@ -1,13 +1,13 @@
 // Turns data into pages that satisfy every parity check, eight pages at a time.
 import cpu/simd512
-import ./code { Block, Code }
+import ./code { Block, Code, bit_of, ones_in_check, word_bits }
 import ./streams { Lane, Words, lanes }
 
 // Fills in the pages' parity, which comes before their data.
 pub simd fn encode(code: Code, edit pages: [Words]) {
   require pages.size == code.words
-  tested claim every lane in 0..lanes { code.is_codeword(page_of(pages, lane)) }
-  tested claim pages[code.parity_words()..] == (old pages)[code.parity_words()..]
+  claim every lane in 0..lanes { code.is_codeword(page_of(pages, lane)) }
+  claim pages[code.parity_words()..] == (old pages)[code.parity_words()..]
 
   simd512.enable()
 
@@ -36,11 +36,21 @@ pub spec fn page_of(pages: [Words], lane: Lane) -> List<u64> { pages.map(words =
 
 // Returns each page's `code.syndrome`.
 inline fn syndromes(layer: [Block], pages: [Words]) -> Words {
+  claim every lane in 0..lanes { is_syndrome(result[lane], layer, page_of(pages, lane)) }
+
   var sums = [u64(0); lanes]
-  for block in layer {
+  for at, block in layer {
+    invariant every lane in 0..lanes { is_syndrome(sums[lane], layer[..at], page_of(pages, lane)) }
+
     words = copy pages[block.column]
     for k in 0..lanes { sums[k] ^= words[k].rotate_right(block.shift) }
   }
 
   sums
+}
+
+spec fn is_syndrome(word: u64, layer: [Block], page: [u64]) -> Bool {
+  every check in 0..word_bits {
+    bit_of(word, check) == (ones_in_check(layer, check, page) % 2 == 1)
+  }
 }

@@ -9,7 +9,7 @@ import ./crystal { Crystal }
 import ./decoder { Decoder }
 import ./detector { Band, Detector }
 import ./encoder
-import ./streams { Streams, lanes }
+import ./streams { Streams, Words, lanes }
 
 pub type Count = Int where it >= 1, "has to be at least 1"
 
@@ -36,12 +36,14 @@ pub fn measure(
   seed: u64,
   width: VectorWidth,
 ) -> Tally {
-  tested claim 1 <= result.pages <= effort.pages and result.failures <= effort.failures
-  tested claim result.pages == effort.pages or result.failures == effort.failures
+  claim 1 <= result.pages <= effort.pages and result.failures <= effort.failures
+  claim result.pages == effort.pages or result.failures == effort.failures
 
   detector = Detector.new(crystal, width)
   var tally = Tally {}
   while tally.pages < effort.pages {
+    invariant tally.pages <= effort.pages and tally.failures < effort.failures
+
     first = tally.pages
     round = min(round_pages(tally, effort), effort.pages - first)
     size = min(round.ceil_div(min_round_batches).round_up(lanes), max_batch_pages)
@@ -50,7 +52,9 @@ pub fn measure(
       try_pages(code, detector, Effort { ..effort, pages }, seed, first + batch * size)
     })
 
-    for batch in batches {
+    for at, batch in batches {
+      invariant tally.pages <= first + min(at * size, round) and tally.failures < effort.failures
+
       failures = effort.failures - tally.failures
       if batch.failures >= failures {
         // The last failure is in this batch, so it's tried again to stop on that very page.
@@ -75,6 +79,9 @@ fn round_pages(tally: Tally, effort: Effort) -> Count {
 
 // Tries the pages from number `first` on, in order, until it reaches either of the effort's limits.
 fn try_pages(code: Code, detector: Detector, effort: Effort, seed: u64, first: Int) -> Tally {
+  claim 1 <= result.pages <= effort.pages and result.failures <= effort.failures
+  claim result.pages == effort.pages or result.failures == effort.failures
+
   var decoder = Decoder.new(code, detector.width), band = Band.new(), tally = Tally {}
   var pages = List.filled(code.words, [u64(0); lanes])
   var soft = List.filled(lanes * code.words, [i8(0); word_bits])
@@ -86,10 +93,7 @@ fn try_pages(code: Code, detector: Detector, effort: Effort, seed: u64, first: I
     streams.fill(edit pages[parity..])
     encoder.encode(code, edit pages)
     detector.read(pages, streams, edit band, edit soft)
-    for column, words in pages {
-      for lane in 0..lanes { all_written[lane * code.words + column] = words[lane] }
-    }
-
+    separate(pages, edit all_written)
     for lane in 0..lanes {
       written = all_written.chunk(lane, code.words)
       edit totals = soft.chunk(lane, code.words)
@@ -104,6 +108,22 @@ fn try_pages(code: Code, detector: Detector, effort: Effort, seed: u64, first: I
       tally.add(Trial { outcome, wrong_bits })
       if tally.pages == effort.pages or tally.failures == effort.failures { return tally }
     }
+  }
+}
+
+// Copies the pages out of their lanes, and puts them one after another.
+fn separate(pages: [Words], edit separated: [u64]) {
+  require separated.size == lanes * pages.size
+  claim every lane in 0..lanes {
+    separated.chunk(lane, pages.size) == encoder.page_of(pages, lane)
+  }
+
+  for column, words in pages {
+    invariant every lane in 0..lanes {
+      every done in 0..column { separated[lane * pages.size + done] == pages[done][lane] }
+    }
+
+    for lane in 0..lanes { separated[lane * pages.size + column] = words[lane] }
   }
 }
 
