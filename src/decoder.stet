@@ -3,7 +3,6 @@
 //
 // A word's totals are its bits' readings, plus the latest message from each check. They're left as
 // the last layer rotated them, so that a block costs one rotation and not two.
-import chip { VectorWidth }
 import masks
 import cpu/simd512
 import ./code { Code, Shift, word_bits }
@@ -25,7 +24,6 @@ type Turn = u8 where it < word_bits
 
 // The working memory for one code, which can be reused from page to page.
 pub type Decoder {
-  width: VectorWidth,
   degrees: List<Size>,      // how many edges each layer has
   first_edges: List<Edge>,  // for the first iteration, which starts from totals that aren't rotated
   later_edges: List<Edge>,
@@ -37,12 +35,11 @@ pub type Decoder {
     every edge in first_edges { edge.column < turns.size },
     every edge in later_edges { edge.column < turns.size }
 
-pub fn Decoder.new(code: Code, width: VectorWidth) -> Decoder {
+pub fn Decoder.new(code: Code) -> Decoder {
   var turns = List<Shift>.filled(code.words, 0)
   first_edges = edges_of(code, edit turns)
   later_edges = edges_of(code, edit turns)
   Decoder {
-    width,
     degrees: code.layers.map(layer => layer.size),
     messages: List.filled(first_edges.size, [0; word_bits]),
     first_edges,
@@ -92,7 +89,7 @@ pub fn Decoder.decode(
       if iterations == max_iterations { return false }
     }
 
-    @iterate(edit totals, is_first)
+    if is_first { @first_iteration(edit totals) } else { @later_iteration(edit totals) }
     iterations += 1
   }
 }
@@ -125,54 +122,22 @@ simd fn Decoder.decide(self, totals: [SoftWord], is_first: Bool, edit page: [u64
 
 inline fn sign_bits(word: SoftWord) -> u64 { masks.bitmask_x64(k => word[k] < 0) }
 
+simd fn Decoder.first_iteration(edit self, edit totals: [SoftWord]) {
+  require totals.size == @turns.size
+
+  simd512.enable()
+  iterate(@degrees, @first_edges, edit totals, edit @messages, is_first: true)
+}
+
+simd fn Decoder.later_iteration(edit self, edit totals: [SoftWord]) {
+  require totals.size == @turns.size
+
+  simd512.enable()
+  iterate(@degrees, @later_edges, edit totals, edit @messages, is_first: false)
+}
+
 // The first iteration has no messages to take back, so it never reads the last page's.
-fn Decoder.iterate(edit self, edit totals: [SoftWord], is_first: Bool) {
-  require totals.size == @turns.size
-
-  if @width is not :bytes64 {
-    @narrow_iteration(edit totals, is_first)
-  } else if is_first {
-    @first_wide_iteration(edit totals)
-  } else {
-    @later_wide_iteration(edit totals)
-  }
-}
-
-// Narrower vectors have no room for a layer in their registers, and can't shuffle a whole word.
-simd fn Decoder.narrow_iteration(edit self, edit totals: [SoftWord], is_first: Bool) {
-  require totals.size == @turns.size
-
-  var start: Size = 0
-  for degree in @degrees {
-    end = start + degree
-    edit messages = @messages[start..end]
-
-    // Each call is compiled for a constant `is_first`, which keeps the rows out of memory.
-    if is_first {
-      update_any_layer(@first_edges[start..end], edit totals, edit messages, true, is_wide: false)
-    } else {
-      update_any_layer(@later_edges[start..end], edit totals, edit messages, false, is_wide: false)
-    }
-
-    start = end
-  }
-}
-
-simd fn Decoder.first_wide_iteration(edit self, edit totals: [SoftWord]) {
-  require totals.size == @turns.size
-
-  simd512.enable()
-  update_layers(@degrees, @first_edges, edit totals, edit @messages, is_first: true)
-}
-
-simd fn Decoder.later_wide_iteration(edit self, edit totals: [SoftWord]) {
-  require totals.size == @turns.size
-
-  simd512.enable()
-  update_layers(@degrees, @later_edges, edit totals, edit @messages, is_first: false)
-}
-
-inline fn update_layers(
+inline fn iterate(
   degrees: [Size],
   all_edges: [Edge],
   edit totals: [SoftWord],
@@ -198,7 +163,7 @@ inline fn update_layers(
       13 => update_short_layer<13>(edges, edit totals, edit messages, is_first)
       14 => update_short_layer<14>(edges, edit totals, edit messages, is_first)
       15 => update_short_layer<15>(edges, edit totals, edit messages, is_first)
-      else => update_any_layer(edges, edit totals, edit messages, is_first, is_wide: true)
+      else => update_any_layer(edges, edit totals, edit messages, is_first)
     }
 
     start += degree
@@ -218,7 +183,7 @@ inline fn update_short_layer<n>(
   var rests = [[i8(0); word_bits]; n], before = [greatest; n]
   var least = greatest, signs = [i8(0); word_bits]
   for at in 0..n {
-    rests[at] = rest_of(rotated(totals[edges[at].column], edges[at].turn), messages[at], is_first)
+    rests[at] = rest_of(totals, edges[at], messages[at], is_first)
     before[at] = least
     messages.prefetch(at + prefetch_edges)
     for k in 0..word_bits {
@@ -248,15 +213,12 @@ inline fn update_any_layer(
   edit totals: [SoftWord],
   edit messages: [SoftWord],
   is_first: Bool,
-  is_wide: Bool,
 ) {
   require messages.size == edges.size
 
   var least = greatest, second = greatest, signs = [i8(0); word_bits]
   for at, edge in edges {
-    word = totals[edge.column]
-    total = if is_wide { rotated(word, edge.turn) } else { rotated_by_quarters(word, edge.turn) }
-    rest = rest_of(total, messages[at], is_first)
+    rest = rest_of(totals, edge, messages[at], is_first)
     for k in 0..word_bits {
       lesser = min(least[k], rest[k].abs())
       greater = least[k] ^ rest[k].abs() ^ lesser  // `max` would wait for the unit that does `min`.
@@ -288,8 +250,8 @@ inline fn update_any_layer(
 }
 
 // Returns what's left of an edge's totals without its own last message.
-inline fn rest_of(total: SoftWord, message: SoftWord, is_first: Bool) -> SoftWord {
-  var rest = copy total
+inline fn rest_of(totals: [SoftWord], edge: Edge, message: SoftWord, is_first: Bool) -> SoftWord {
+  var rest = rotated(totals[edge.column], edge.turn)
   if not is_first {
     for k in 0..word_bits { rest[k] = rest[k].saturating_sub(message[k]) }
   }
@@ -320,14 +282,25 @@ fn all_rotations() -> [[u8; word_bits]; word_bits] {
 }
 
 inline fn rotated(word: SoftWord, turn: Turn) -> SoftWord {
+  claim same as rotated_by_shuffle
+
+  if has_avx512() { rotated_by_shuffle(word, turn) } else { rotated_by_quarters(word, turn) }
+}
+
+inline fn rotated_by_shuffle(word: SoftWord, turn: Turn) -> SoftWord {
+  claim every k in 0..word_bits { result[k] == word[(k + turn) % word_bits] }
+
   (lanes, sources) = (copy word, copy rotations[turn])
   var turned = [i8(0); word_bits]
   for k in 0..word_bits { turned[k] = lanes[Int(sources[k] & (word_bits - 1))] }
   turned
 }
 
-// Loads the word's quarters in their new order, and then shuffles only within each quarter.
+// Narrower vectors can't shuffle a whole word. So this loads its quarters in their new order, and
+// shuffles only within each.
 inline fn rotated_by_quarters(word: SoftWord, turn: Turn) -> SoftWord {
+  claim every k in 0..word_bits { result[k] == word[(k + turn) % word_bits] }
+
   (whole, part) = (Int(turn / quarter), turn % quarter)
   var turned = [i8(0); word_bits]
   for at in 0..4 {

@@ -72,12 +72,9 @@ test "noisy pages decode as in the plain version, one after another" (
   units: NearThreshold,
   iterations: Iterations,
   seed: u64,
-  width: VectorWidth,
 ) {
   crystal = Crystal.new(Decibels.units(units), 0.05)
-  var rng = random.new(seed)
-  var decoder = Decoder.new(small, width)
-  var soft = List.filled(8, [i8(0); 64])
+  var rng = random.new(seed), decoder = Decoder.new(small), soft = List.filled(8, [i8(0); 64])
   for _ in 0..2 {
     plain_detector.read(
       crystal,
@@ -89,12 +86,8 @@ test "noisy pages decode as in the plain version, one after another" (
   }
 }
 
-test "totals saturate as in the plain version" (
-  iterations: Iterations,
-  seed: u64,
-  width: VectorWidth,
-) {
-  var rng = random.new(seed), decoder = Decoder.new(small, width)
+test "totals saturate as in the plain version" (iterations: Iterations, seed: u64) {
+  var rng = random.new(seed), decoder = Decoder.new(small)
   var soft = soft_of(plain_encoder.encode(small, List.filled_by(4, _ => rng.next())), 127)
   for _ in 0..40 {
     soft[rng.below(8)][rng.below(64)] = rng.choice([i8(-128), -1, 0, 127]) else 0
@@ -107,7 +100,7 @@ test "totals saturate as in the plain version" (
 test "layers of every length decode as in the plain version" {
   (data_words, weight) = each((1, 1), (2, 3), (4, 3), (6, 3), (8, 3), (10, 3), (12, 3), (15, 3))
   code = builder.build(Shape { words: 3 + data_words, layers: 3, weight }, 1) else panic("no code")
-  var rng = random.new(data_words), decoder = Decoder.new(code, each(:bytes32, :bytes64))
+  var rng = random.new(data_words), decoder = Decoder.new(code)
   page = plain_encoder.encode(code, List.filled_by(data_words, _ => rng.next()))
   var soft = soft_of(page, each(6, 127))
   for _ in 0..4 * code.words {
@@ -121,11 +114,8 @@ test "knowing the page that was written doesn't change the answer" (
   units: NearThreshold,
   iterations: Iterations,
   seed: u64,
-  width: VectorWidth,
 ) {
-  var rng = random.new(seed)
-  var decoder = Decoder.new(small, width)
-  var soft = List.filled(8, [i8(0); 64])
+  var rng = random.new(seed), decoder = Decoder.new(small), soft = List.filled(8, [i8(0); 64])
   written = plain_encoder.encode(small, List.filled_by(4, _ => rng.next()))
   plain_detector.read(Crystal.new(Decibels.units(units), 0.05), written, edit rng, edit soft)
   unaided = decoded(edit decoder, soft, iterations)
@@ -137,7 +127,7 @@ test "knowing the page that was written doesn't change the answer" (
 
 test "a few flipped bits are corrected, but not without an iteration" {
   page = plain_encoder.encode(small, [1, 2, 3, 4])
-  var damaged = copy page, decoder = Decoder.new(small, each(:bytes32, :bytes64))
+  var damaged = copy page, decoder = Decoder.new(small)
   for word in 0..8 { damaged[word] ^= u64(1) << (7 * word) }
   expect decoded(edit decoder, soft_of(damaged, 6), 20) == (true, page)
   expect decoded(edit decoder, soft_of(damaged, 6), 0) == (false, damaged)
@@ -147,5 +137,5 @@ test "every turn rotates a word the same way, by either method" {
   turn = u8(each(0..64))
   var word = [i8(0); 64], expected = [i8(0); 64]
   for k in 0..64 { (word[k], expected[k]) = (i8(k), i8((k + turn) % 64)) }
-  expect rotated(word, turn) == expected and rotated_by_quarters(word, turn) == expected
+  expect rotated_by_shuffle(word, turn) == expected and rotated_by_quarters(word, turn) == expected
 }

@@ -2,9 +2,7 @@
 //
 // A pixel's 32 random bits choose a slot of its scene's alias table, and are compared with that
 // slot's entry. The top bytes of the two settle that 255 times in 256, so the tables are cut down
-// to bytes that a 64-byte vector can look up by shuffles. The pixels that tie are then read one by
-// one.
-import chip { VectorWidth }
+// to bytes that a vector can look up by shuffles. The pixels that tie are then read one by one.
 import masks
 import cpu/simd
 import cpu/simd512
@@ -22,29 +20,43 @@ type Patch = [u8; patch_pixels]
 // A byte for each slot of a dark pixel, and then for each slot of a lit one.
 type Table = [u8; 2 * levels]
 
+// By the count of lit neighbors: each entry's top byte, and the reading for a draw above the entry.
+// `pairs` has the two together, for vectors that are too narrow to shuffle a table.
+type Tables {
+  tops: [Table; neighbor_counts],
+  alias_readings: [Table; neighbor_counts],
+  pairs: [u32; neighbor_counts * 2 * levels],
+}
+  where every count in 0..neighbor_counts {
+    every index in 0..2 * levels {
+      u8.wrap(pairs[count * 2 * levels + index]) == tops[count][index]
+        and u8.wrap(pairs[count * 2 * levels + index] >> 8) == alias_readings[count][index]
+    }
+  }
+
 pub type Detector {
-  pub readonly width: VectorWidth,
   crystal: Crystal,
-  tops: [Table; neighbor_counts],            // each entry's top byte, by the count of lit neighbors
-  alias_readings: [Table; neighbor_counts],  // for a draw that's above the entry
-  own_readings: Table,                       // for one that's below it
+  tables: Tables,
+  own_readings: Table,  // for a draw that's below the entry
 }
 
-pub fn Detector.new(crystal: Crystal, width: VectorWidth) -> Detector {
+pub fn Detector.new(crystal: Crystal) -> Detector {
   blank = [u8(0); 2 * levels]
   var tops = [blank; neighbor_counts], alias_readings = [blank; neighbor_counts]
-  var own_readings = blank
+  var pairs = [u32(0); neighbor_counts * 2 * levels], own_readings = blank
   for index in 0..2 * levels {
     (bit, slot) = (index / levels, index % levels)
     own_readings[index] = u8.wrap(crystal.soft_of_level[slot])
     for count in 0..neighbor_counts {
       entry = crystal.slots[(bit * neighbor_counts + count) * levels + slot]
-      tops[count][index] = u8(entry >> 24)
-      alias_readings[count][index] = u8.wrap(crystal.soft_of_level[alias.slot_of(entry)])
+      (top, reading) = (u8(entry >> 24), u8.wrap(crystal.soft_of_level[alias.slot_of(entry)]))
+      tops[count][index] = top
+      alias_readings[count][index] = reading
+      pairs[count * 2 * levels + index] = u32(top) | (u32(reading) << 8)
     }
   }
 
-  Detector { width, crystal, tops, alias_readings, own_readings }
+  Detector { crystal, tables: Tables { tops, alias_readings, pairs }, own_readings }
 }
 
 // Each number from a stream is two pixels' draws.
@@ -75,64 +87,7 @@ pub fn Band.new() -> Band {
 }
 
 // Reads the pages through fresh noise, and leaves their readings in `soft`, one page after another.
-pub fn Detector.read(
-  self,
-  pages: [Words],
-  streams: Streams,
-  edit band: Band,
-  edit soft: [SoftWord],
-) {
-  require soft.size == lanes * pages.size
-
-  if @width is :bytes64 {
-    @read_by_shuffles(pages, streams, edit band, edit soft)
-  } else {
-    read_by_gathers(@crystal, pages, streams, edit soft)
-  }
-}
-
-// Narrower vectors can't shuffle a whole table, so they fetch each pixel's entry from memory.
-simd fn read_by_gathers(crystal: Crystal, pages: [Words], streams: Streams, edit soft: [SoftWord]) {
-  require soft.size == lanes * pages.size
-
-  simd.enable_gathers()
-
-  var noise = copy streams, draws = [[u32(0); word_bits]; lanes], seen = [u8(0); word_bits]
-  soft_of_level = crystal.soft_of_level
-  for row, words in pages {
-    for pair in 0..word_bits / 2 {
-      numbers = noise.next()
-      for page in 0..lanes {
-        draws[page][2 * pair] = u32.wrap(numbers[page])
-        draws[page][2 * pair + 1] = u32(numbers[page] >> 32)
-      }
-    }
-
-    for page, word in words {
-      var scene = [u8(0); word_bits]
-      add_where_lit(edit scene, word, neighbor_counts)
-      add_where_lit(edit scene, word <<% 1, 1)
-      add_where_lit(edit scene, word >> 1, 1)
-      add_where_lit(edit scene, if row > 0 { pages[row - 1][page] } else { 0 }, 1)
-      add_where_lit(edit scene, if row + 1 < pages.size { pages[row + 1][page] } else { 0 }, 1)
-      for x in 0..word_bits {
-        entry = crystal.slots[Int(u32(scene[x]) * levels + alias.slot_of(draws[page][x]))]
-        seen[x] = u8(alias.outcome(draws[page][x], entry))
-      }
-
-      edit readings = soft[page * pages.size + row]
-      for x in 0..word_bits { readings[x] = soft_of_level[Int(seen[x] & (levels - 1))] }
-    }
-  }
-}
-
-inline fn add_where_lit(edit sums: [u8; word_bits], word: u64, amount: u8) {
-  for x in 0..word_bits {
-    sums[x] += if (word >> x) & 1 == 1 { amount } else { 0 }
-  }
-}
-
-simd fn Detector.read_by_shuffles(
+pub simd fn Detector.read(
   self,
   pages: [Words],
   streams: Streams,
@@ -142,6 +97,7 @@ simd fn Detector.read_by_shuffles(
   require soft.size == lanes * pages.size
 
   simd512.enable()
+  simd.enable_gathers()
 
   dark = [u64(0); lanes]
   var noise = copy streams, tie_count: Size = 0
@@ -221,18 +177,100 @@ inline fn Detector.read_patch(self, band: Band, patch: BandPatch, draws: Draws) 
     index[k] = if (lit >> k) & 1 == 1 { slot + levels } else { slot }
   }
 
-  var tops = look_up(@tops[0], index), readings = look_up(@alias_readings[0], index)
-  for count in 1..neighbor_counts {
-    tops = choose(band.scenes[count][patch], look_up(@tops[count], index), tops)
-    readings = choose(band.scenes[count][patch], look_up(@alias_readings[count], index), readings)
-  }
-
+  crowding = [
+    band.scenes[1][patch],
+    band.scenes[2][patch],
+    band.scenes[3][patch],
+    band.scenes[4][patch],
+  ]
+  (tops, alias_readings) = entries_of(@tables, crowding, index)
+  var readings = [u8(0); patch_pixels]
   own_readings = look_up(@own_readings, index)
   for k in 0..patch_pixels {
-    readings[k] = if top_bytes[k] < tops[k] { own_readings[k] } else { readings[k] }
+    readings[k] = if top_bytes[k] < tops[k] { own_readings[k] } else { alias_readings[k] }
   }
 
   (readings, masks.bitmask_x64(k => top_bytes[k] == tops[k]))
+}
+
+// Returns each pixel's `tops` and `alias_readings`. `crowding` has masks of the pixels with at
+// least one, two, three and four lit neighbors.
+inline fn entries_of(tables: Tables, crowding: [u64; 4], index: Patch) -> (Patch, Patch) {
+  claim same as entries_by_shuffles
+
+  if has_avx512() {
+    entries_by_shuffles(tables, crowding, index)
+  } else {
+    entries_by_gathers(tables, crowding, index)
+  }
+}
+
+inline fn entries_by_shuffles(tables: Tables, crowding: [u64; 4], index: Patch) -> (Patch, Patch) {
+  claim are_entries(result, tables, crowding, index)
+
+  var tops = look_up(tables.tops[0], index), readings = look_up(tables.alias_readings[0], index)
+  for count in 1..neighbor_counts {
+    tops = choose(crowding[count - 1], look_up(tables.tops[count], index), tops)
+    readings = choose(crowding[count - 1], look_up(tables.alias_readings[count], index), readings)
+  }
+
+  (tops, readings)
+}
+
+inline fn entries_by_gathers(tables: Tables, crowding: [u64; 4], index: Patch) -> (Patch, Patch) {
+  claim are_entries(result, tables, crowding, index)
+
+  counts = counts_of(crowding)
+  var pairs = [u32(0); patch_pixels], tops = [u8(0); patch_pixels], readings = [u8(0); patch_pixels]
+  for k in 0..patch_pixels {
+    pairs[k] = tables.pairs[Int(u32(counts[k]) * 2 * levels + u32(index[k] & (2 * levels - 1)))]
+  }
+
+  prove every k in 0..patch_pixels {
+    pairs[k]
+      == tables.pairs[lit_neighbors(crowding, k) * 2 * levels + Int(index[k] & (2 * levels - 1))]
+  }
+
+  for k in 0..patch_pixels { tops[k] = u8.wrap(pairs[k]) }
+  for k in 0..patch_pixels { readings[k] = u8.wrap(pairs[k] >> 8) }
+  (tops, readings)
+}
+
+inline fn counts_of(crowding: [u64; 4]) -> Patch {
+  claim every k in 0..patch_pixels { result[k] == lit_neighbors(crowding, k) }
+
+  var counts = [u8(0); patch_pixels]
+  for count in 1..neighbor_counts {
+    counts = choose(crowding[count - 1], [u8(count); patch_pixels], counts)
+  }
+
+  counts
+}
+
+spec fn are_entries(
+  entries: (Patch, Patch),
+  tables: Tables,
+  crowding: [u64; 4],
+  index: Patch,
+) -> Bool {
+  every k in 0..patch_pixels {
+    (count, at) = (lit_neighbors(crowding, k), Int(index[k] & (2 * levels - 1)))
+    entries.0[k] == tables.tops[count][at] and entries.1[k] == tables.alias_readings[count][at]
+  }
+}
+
+spec fn lit_neighbors(crowding: [u64; 4], k: Shift) -> Int {
+  if (crowding[3] >> k) & 1 == 1 {
+    4
+  } else if (crowding[2] >> k) & 1 == 1 {
+    3
+  } else if (crowding[1] >> k) & 1 == 1 {
+    2
+  } else if (crowding[0] >> k) & 1 == 1 {
+    1
+  } else {
+    0
+  }
 }
 
 // Returns the lowest and the highest byte of each pixel's draw.
@@ -296,6 +334,10 @@ inline fn look_up(table: Table, index: Patch) -> Patch {
 }
 
 inline fn choose(mask: u64, if_set: Patch, if_clear: Patch) -> Patch {
+  claim every k in 0..patch_pixels {
+    result[k] == if (mask >> k) & 1 == 1 { if_set[k] } else { if_clear[k] }
+  }
+
   var chosen = [u8(0); patch_pixels]
   for k in 0..patch_pixels {
     chosen[k] = if (mask >> k) & 1 == 1 { if_set[k] } else { if_clear[k] }

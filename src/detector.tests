@@ -2,9 +2,9 @@ import random
 import ./crystal { Blur, Decibels, Snr }
 import ./plain_detector
 
-fn expect_plain_readings(crystal: Crystal, pages: [Words], seed: u64, width: VectorWidth) {
+fn expect_plain_readings(crystal: Crystal, pages: [Words], seed: u64) {
   var soft = List.filled(lanes * pages.size, [i8(0); 64]), band = Band.new()
-  Detector.new(crystal, width).read(pages, Streams.new(seed, 0), edit band, edit soft)
+  Detector.new(crystal).read(pages, Streams.new(seed, 0), edit band, edit soft)
   for lane in 0..lanes {
     var rng = random.stream(seed, lane), plain = List.filled(pages.size, [i8(0); 64])
     plain_detector.read(crystal, pages.map(words => words[lane]), edit rng, edit plain)
@@ -24,9 +24,8 @@ test "any crystal reads as it does one page at a time" (
   blur: Blur,
   rows: Rows,
   seed: u64,
-  width: VectorWidth,
 ) {
-  expect_plain_readings(Crystal.new(snr, blur), random_pages(rows, seed), seed, width)
+  expect_plain_readings(Crystal.new(snr, blur), random_pages(rows, seed), seed)
 }
 
 // About two pixels tie in each row, and these span several bands.
@@ -37,5 +36,5 @@ test "long pages do too, whether they're random, dark or lit" {
     List.filled(40, [u64(0); lanes]),
     List.filled(40, [u64.max_value(); lanes]),
   )
-  expect_plain_readings(crystal, pages, 2, each(:bytes32, :bytes64))
+  expect_plain_readings(crystal, pages, 2)
 }

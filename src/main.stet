@@ -1,7 +1,6 @@
 // holocode [OPTION...]
 //
 // A workbench for choosing the error-correcting code of a holographic storage crystal.
-import chip { Chip }
 import cli
 import cores
 import io
@@ -31,7 +30,7 @@ fn run(options: Options) {
   for code in codes {
     io.write_stdout("\n" + report.code_heading(code))
     if options.shifts { io.write_stdout(report.shift_table(code)) }
-    curve = sweep.measure(code, levels, options.effort(), options.seed, Chip.vector_width())
+    curve = sweep.measure(code, levels, options.effort(), options.seed)
     io.write_stdout(report.curve_table(code, curve))
     tally = sweep.tally_at(curve, options.snr)
     candidates.push(Candidate { parity_words: code.parity_words(), tally })

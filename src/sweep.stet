@@ -1,5 +1,4 @@
 // Sweeps a code over the levels of noise.
-import chip { VectorWidth }
 import parallel
 import random
 import ./code { Code }
@@ -10,16 +9,10 @@ import ./trials { Effort, Tally }
 // The crystal at one level of noise.
 pub data Level { snr: Snr, crystal: Crystal }
 
-pub fn measure(
-  code: Code,
-  levels: [Level],
-  effort: Effort,
-  seed: u64,
-  width: VectorWidth,
-) -> Curve {
+pub fn measure(code: Code, levels: [Level], effort: Effort, seed: u64) -> Curve {
   parallel.map(levels, level => Point {
     snr: level.snr,
-    tally: trials.measure(code, level.crystal, effort, seed_for(code, level.snr, seed), width),
+    tally: trials.measure(code, level.crystal, effort, seed_for(code, level.snr, seed)),
   })
 }
 

@@ -2,7 +2,6 @@
 //
 // Each page has its own random numbers, which depend only on the seed and the page's number, and
 // pages are counted in order of their numbers. So it can't matter which thread tried which.
-import chip { VectorWidth }
 import parallel
 import ./code { Code, word_bits }
 import ./crystal { Crystal }
@@ -28,18 +27,11 @@ const max_batch_pages = 32 * lanes
 const min_round_batches = 16
 const max_round_pages = 1024 * max_batch_pages
 
-// `width` chooses the code that suits the processor, and doesn't change the counts.
-pub fn measure(
-  code: Code,
-  crystal: Crystal,
-  effort: Effort,
-  seed: u64,
-  width: VectorWidth,
-) -> Tally {
+pub fn measure(code: Code, crystal: Crystal, effort: Effort, seed: u64) -> Tally {
   claim 1 <= result.pages <= effort.pages and result.failures <= effort.failures
   claim result.pages == effort.pages or result.failures == effort.failures
 
-  detector = Detector.new(crystal, width)
+  detector = Detector.new(crystal)
   var tally = Tally {}
   while tally.pages < effort.pages {
     invariant tally.pages <= effort.pages and tally.failures < effort.failures
@@ -82,7 +74,7 @@ fn try_pages(code: Code, detector: Detector, effort: Effort, seed: u64, first: I
   claim 1 <= result.pages <= effort.pages and result.failures <= effort.failures
   claim result.pages == effort.pages or result.failures == effort.failures
 
-  var decoder = Decoder.new(code, detector.width), band = Band.new(), tally = Tally {}
+  var decoder = Decoder.new(code), band = Band.new(), tally = Tally {}
   var pages = List.filled(code.words, [u64(0); lanes])
   var soft = List.filled(lanes * code.words, [i8(0); word_bits])
   var all_written = List.filled(lanes * code.words, u64(0))

@@ -11,7 +11,7 @@ fn plain_measure(code: Code, crystal: Crystal, effort: Effort, seed: u64) -> Tal
   var pages = 0, failures = 0, wrong_codewords = 0, wrong_bits = 0
   blank = List.filled(code.words, u64(0))
   while pages < effort.pages and failures < effort.failures {
-    var rng = random.stream(seed, pages), decoder = Decoder.new(code, :bytes32)
+    var rng = random.stream(seed, pages), decoder = Decoder.new(code)
     var soft = List.filled(code.words, [i8(0); 64]), decoded = List.filled(code.words, u64(0))
     written = plain_encoder.encode(code, List.filled_by(code.data_words(), _ => rng.next()))
     plain_detector.read(crystal, written, edit rng, edit soft)
@@ -30,21 +30,21 @@ fn plain_measure(code: Code, crystal: Crystal, effort: Effort, seed: u64) -> Tal
 test "batches and rounds count as a plain loop does, wherever it stops" {
   crystal = Crystal.new(Decibels.units(700), 0.05)
   effort = Effort { pages: each(1, 64, 65, 513, 1100), failures: each(1, 40, 2000), iterations: 5 }
-  expect measure(small, crystal, effort, 9, :bytes64) == plain_measure(small, crystal, effort, 9)
+  expect measure(small, crystal, effort, 9) == plain_measure(small, crystal, effort, 9)
 }
 
 test "limits too high to reach don't get in the way" {
   crystal = Crystal.new(Decibels.units(700), 0.05)
   (pages, failures) = each((Int.max_value(), 9), (300, Int.max_value()))
   effort = Effort { pages, failures, iterations: 5 }
-  expect measure(small, crystal, effort, 9, :bytes64) == plain_measure(small, crystal, effort, 9)
+  expect measure(small, crystal, effort, 9) == plain_measure(small, crystal, effort, 9)
 }
 
 test "a hopeless crystal stops at the limit on failures, and a clean one at that on pages" {
   effort = Effort { pages: 200, failures: 10, iterations: 5 }
-  hopeless = measure(small, Crystal.new(0, 0.05), effort, 1, :bytes64)
+  hopeless = measure(small, Crystal.new(0, 0.05), effort, 1)
   expect hopeless.pages == 10 and hopeless.failures == 10
-  expect measure(small, Crystal.new(20, 0.05), effort, 1, :bytes64) == Tally { pages: 200 }
+  expect measure(small, Crystal.new(20, 0.05), effort, 1) == Tally { pages: 200 }
 }
 
 test "landing on the wrong codeword counts as a failure" {
@@ -52,7 +52,7 @@ test "landing on the wrong codeword counts as a failure" {
   weak = builder.build(Shape { words: 6, layers: 3, weight: 1 }, 1) else panic("no code")
   crystal = Crystal.new(8, 0.05)
   effort = Effort { pages: 300, failures: 300, iterations: 10 }
-  tally = measure(weak, crystal, effort, 1, each(:bytes32, :bytes64))
+  tally = measure(weak, crystal, effort, 1)
   expect tally.wrong_codewords > 0
   expect tally == plain_measure(weak, crystal, effort, 1)
 }
