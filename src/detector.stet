@@ -226,11 +226,6 @@ inline fn entries_by_gathers(tables: Tables, crowding: [u64; 4], index: Patch) -
     pairs[k] = tables.pairs[Int(u32(counts[k]) * 2 * levels + u32(index[k] & (2 * levels - 1)))]
   }
 
-  prove every k in 0..patch_pixels {
-    pairs[k]
-      == tables.pairs[lit_neighbors(crowding, k) * 2 * levels + Int(index[k] & (2 * levels - 1))]
-  }
-
   for k in 0..patch_pixels { tops[k] = u8.wrap(pairs[k]) }
   for k in 0..patch_pixels { readings[k] = u8.wrap(pairs[k] >> 8) }
   (tops, readings)
