@@ -7,8 +7,9 @@ of noise levels, and recommends the leanest code that's shown to meet your targe
     stet build -o tmp/holocode
     tmp/holocode --snr 10 --target 1e-4
 
-That tries five rates at 13 levels, 3.6 million pages of 2,304 bits, in about 5 seconds on four
-cores. It prints a table for each code, and ends:
+That tries five rates at 13 levels, 3.6 million pages of 2,304 bits, in about 1.5 seconds on four
+cores with AVX-512. Without it, they take about four times as long, and give the same counts. It
+prints a table for each code, and ends:
 
     Target: at most 1.00e-04 of pages fail at 10.00 dB
       rate      joint 95% bounds     target
@@ -52,16 +53,21 @@ Proved:
   decoder calls a page good exactly when it passes that test.
 - An encoded page holds its data unchanged.
 - A page is judged recovered only if it was called good and equals what was written, and any other
-  outcome adds one to the failures. Feeding each page to that judgment is only tested.
+  outcome adds one to the failures. Feeding each page to that judgment, and adding up the threads'
+  counts, are only tested.
 - Given the candidates' bounds, the one that's chosen has an upper bound within the target, no
   leaner one does, and one is chosen whenever any qualifies. The bounds themselves are only tested.
+- The two steps that differ with and without AVX-512, a rotation in the decoder and a lookup in the
+  detector, give the same answers either way.
 
 Checked on every call: an encoded page satisfies all the parity checks. If one didn't, the program
 would stop.
 
 Only tested:
 - One seed gives the same counts as a plain loop, and the same report on 1, 2, 3 and 8 threads.
-- The vector decoder agrees bit for bit with a plain one, and the crystal's tables agree with a
-  direct simulation of the light.
+- The vector decoder, detector and encoder agree bit for bit with plain ones, and each page gets the
+  numbers of its own random stream.
+- The crystal's tables agree with a direct simulation of the light.
 - The bounds match published values, and keep their confidence when a level stops early.
-- The builder's search, the count of six-cycles, finding floors, and the report's wording.
+- The builder picks the same shifts as a plain search.
+- The count of six-cycles, finding floors, and the report's wording.
