@@ -51,7 +51,8 @@ Proved:
 - No accepted code has a cycle of length four: in its full matrix, no two checks share two bits.
 - The parity test passes a page exactly when every check covers an even number of set bits, and the
   decoder calls a page good exactly when it passes that test.
-- An encoded page holds its data unchanged.
+- With any accepted code, an encoded page satisfies all the parity checks and holds its data
+  unchanged, and encoding never stops the program.
 - A page is judged recovered only if it was called good and equals what was written, and any other
   outcome adds one to the failures. Feeding each page to that judgment, and adding up the threads'
   counts, are only tested.
@@ -59,9 +60,6 @@ Proved:
   leaner one does, and one is chosen whenever any qualifies. The bounds themselves are only tested.
 - The two steps that differ with and without AVX-512, a rotation in the decoder and a lookup in the
   detector, give the same answers either way.
-
-Checked on every call: an encoded page satisfies all the parity checks. If one didn't, the program
-would stop.
 
 Only tested:
 - One seed gives the same counts as a plain loop, and the same report on 1, 2, 3 and 8 threads.

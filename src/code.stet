@@ -5,6 +5,7 @@
 // 64-bit word of the page, so applying a circulant takes one rotation.
 //
 // The page starts with one word of parity for each layer, and the data follows.
+part proofs/code
 
 pub const word_bits = 64
 pub const min_layers = 3  // The first word of parity needs a top, a middle and a bottom layer.
@@ -21,6 +22,9 @@ pub type Code { pub readonly words: Size, pub readonly layers: List<Layer> }
   where min_layers <= layers.size < words
   claim every layer in @layers { is_in_order(layer, @words) }
   claim not has_four_cycle(@layers)
+  claim every index, layer in @layers {
+    layer.filter(block => block.column < @layers.size) == parity_blocks(index, @layers.size)
+  }
 
 pub type Refusal = bad_shape | four_cycle
 

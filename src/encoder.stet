@@ -1,6 +1,8 @@
 // Turns data into pages that satisfy every parity check, eight pages at a time.
+part proofs/encoder
+
 import cpu/simd512
-import ./code { Block, Code, bit_of, ones_in_check, word_bits }
+import ./code { Block, Code, staircase_sum, sum_of }
 import ./streams { Lane, Words, lanes }
 
 // Fills in the pages' parity, which comes before their data.
@@ -8,6 +10,7 @@ pub simd fn encode(code: Code, edit pages: [Words]) {
   require pages.size == code.words
   claim every lane in 0..lanes { code.is_codeword(page_of(pages, lane)) }
   claim pages[code.parity_words()..] == (old pages)[code.parity_words()..]
+  claim never panics
 
   simd512.enable()
 
@@ -15,42 +18,53 @@ pub simd fn encode(code: Code, edit pages: [Words]) {
   // zero, and that word makes up what the layer lacks.
   count = code.parity_words()
   for word in 0..count { pages[word] = [0; lanes] }
-  for word in 1..count { pages[word] = syndromes(code.layers[word - 1], pages) }
+  spec blank = pages
+  for word in 1..count {
+    invariant is_drafted(code, blank, pages, word)
+
+    proof next_word_is_drafted(code, blank, pages, word)
+    pages[word] = syndromes(code.layers[word - 1], pages)
+  }
 
   // What the last layer lacks is the first word. That enters the top layer rotated and the middle
   // one as it is, and the staircase carries both down.
+  spec draft = pages
   first = syndromes(code.layers[count - 1], pages)
   pages[0] = first
   for word in 1..count {
-    for k in 0..lanes {
-      pages[word][k] ^= first[k].rotate_right(1) ^ if word > count / 2 { first[k] } else { 0 }
+    invariant pages[0] == first and every later in word..pages.size { pages[later] == draft[later] }
+    invariant every done in 1..word {
+      every k in 0..lanes {
+        pages[done][k] == draft[done][k] ^ carried(first[k], done, count)
+      }
     }
+
+    for k in 0..lanes { pages[word][k] ^= carried(first[k], word, count) }
   }
 
-  for layer in code.layers {
-    if syndromes(layer, pages) != [0; lanes] { panic("an encoded page failed a parity check") }
+  prove every lane in 0..lanes { code.is_codeword(page_of(pages, lane)) } by {
+    carrying_finishes(code, page_of(blank, lane), page_of(draft, lane), page_of(pages, lane))
   }
+}
+
+// What the first word of parity adds to a later one.
+inline fn carried(first: u64, word: Int, count: Int) -> u64 {
+  first.rotate_right(1) ^ if word > count / 2 { first } else { 0 }
 }
 
 pub spec fn page_of(pages: [Words], lane: Lane) -> List<u64> { pages.map(words => words[lane]) }
 
 // Returns each page's `code.syndrome`.
 inline fn syndromes(layer: [Block], pages: [Words]) -> Words {
-  claim every lane in 0..lanes { is_syndrome(result[lane], layer, page_of(pages, lane)) }
+  claim every lane in 0..lanes { result[lane] == sum_of(layer, page_of(pages, lane)) }
 
   var sums = [u64(0); lanes]
   for at, block in layer {
-    invariant every lane in 0..lanes { is_syndrome(sums[lane], layer[..at], page_of(pages, lane)) }
+    invariant every lane in 0..lanes { sums[lane] == sum_of(layer[..at], page_of(pages, lane)) }
 
     words = copy pages[block.column]
     for k in 0..lanes { sums[k] ^= words[k].rotate_right(block.shift) }
   }
 
   sums
-}
-
-spec fn is_syndrome(word: u64, layer: [Block], page: [u64]) -> Bool {
-  every check in 0..word_bits {
-    bit_of(word, check) == (ones_in_check(layer, check, page) % 2 == 1)
-  }
 }
