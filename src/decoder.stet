@@ -3,10 +3,13 @@
 //
 // A word's totals are its bits' readings, plus the latest message from each check. They're left as
 // the last layer rotated them, so that a block costs one rotation and not two.
+part proofs/layer
+
 import masks
 import cpu/simd512
 import ./code { Code, Shift, word_bits }
 import ./crystal { SoftWord }
+import ./min_sum { is_odd, least_but, least_of, magnitude, reply, saturated }
 
 // A check's message is the least magnitude among its other bits, weakened by one step. So capping
 // the magnitudes here keeps the messages within 6 bits.
@@ -178,30 +181,61 @@ inline fn update_short_layer<n>(
   edit messages: [SoftWord],
   is_first: Bool,
 ) {
+  spec update = Update { edges, totals: old totals, messages: old messages, is_first }
   require edges.size == n, messages.size == n
+  claim if are_apart(edges, totals.size) { update.is_done(0, edges.size, totals, messages) }
 
   var rests = [[i8(0); word_bits]; n], before = [greatest; n]
   var least = greatest, signs = [i8(0); word_bits]
   for at in 0..n {
+    invariant every done in 0..at { update.is_input(done, rests[done]) }
+    invariant every done in 0..at {
+      every k in 0..word_bits { before[done][k] == least_of(update.inputs(k), 0, done) }
+    }
+
+    invariant every k in 0..word_bits { least[k] == least_of(update.inputs(k), 0, at) }
+    invariant every k in 0..word_bits { (signs[k] < 0) == is_odd(update.inputs(k), at) }
+
     rests[at] = rest_of(totals, edges[at], messages[at], is_first)
     before[at] = least
     messages.prefetch(at + prefetch_edges)
     for k in 0..word_bits {
       least[k] = min(least[k], rests[at][k].abs())
-      signs[k] ^= rests[at][k]
+      signs[k] = sign_of_product(signs[k], rests[at][k])
     }
   }
 
   var after = [u8(0); word_bits]
   for at in reverse 0..n {
-    var total = copy rests[at], message = [i8(0); word_bits]
-    for k in 0..word_bits {
-      others = if at == n - 1 { before[at][k] } else { min(before[at][k], after[k]) }
-      after[k] = if at == n - 1 { total[k].abs() } else { min(after[k], total[k].abs()) }
-      message[k] = with_sign(strength_of(others), signs[k] ^ total[k])
-      total[k] = total[k].saturating_add(message[k])
+    invariant if are_apart(edges, totals.size) { update.is_done(at, n, totals, messages) }
+    invariant if at < n {
+      every k in 0..word_bits {
+        min(after[k], max_magnitude) == least_of(update.inputs(k), at, n)
+      }
     }
 
+    prove every k in 0..word_bits {
+      least_of(update.inputs(k), at, n)
+        == min(magnitude(update.inputs(k)[at]), least_of(update.inputs(k), at + 1, n))
+    } by {
+      least_from_the_front(update.inputs(k), at, n)
+    }
+
+    rest = copy rests[at]
+    prove update.is_input(at, rest)
+    var message = [i8(0); word_bits]
+    for k in 0..word_bits {
+      others = if at == n - 1 { before[at][k] } else { min(before[at][k], after[k]) }
+      after[k] = if at == n - 1 { rest[k].abs() } else { min(after[k], rest[k].abs()) }
+      message[k] = with_sign(strength_of(others), sign_of_product(signs[k], rest[k]))
+    }
+
+    prove every k in 0..word_bits { message[k] == reply(update.inputs(k), at) } by {
+      unfold reply(update.inputs(k), at)
+    }
+
+    total = total_of(rest, message)
+    prove update.is_output(at, total, message)
     messages[at] = message
     totals[edges[at].column] = total
   }
@@ -214,17 +248,36 @@ inline fn update_any_layer(
   edit messages: [SoftWord],
   is_first: Bool,
 ) {
+  spec update = Update { edges, totals: old totals, messages: old messages, is_first }
   require messages.size == edges.size
+  claim if are_apart(edges, totals.size) { update.is_done(0, edges.size, totals, messages) }
 
   var least = greatest, second = greatest, signs = [i8(0); word_bits]
   for at, edge in edges {
+    invariant every done in 0..at { update.is_input(done, messages[done]) }
+    invariant every later in at..edges.size { identical(messages[later], update.messages[later]) }
+    invariant every k in 0..word_bits { are_two_least(update.inputs(k), at, least[k], second[k]) }
+    invariant every k in 0..word_bits { (signs[k] < 0) == is_odd(update.inputs(k), at) }
+
     rest = rest_of(totals, edge, messages[at], is_first)
+    prove update.is_input(at, rest)
+    prove every k in 0..word_bits {
+      next = magnitude(update.inputs(k)[at])
+      are_two_least(
+        update.inputs(k),
+        at + 1,
+        min(least[k], next),
+        min(second[k], max(least[k], next)),
+      )
+    } by {
+      two_least_go_on(update.inputs(k), at, least[k], second[k])
+    }
+
     for k in 0..word_bits {
-      lesser = min(least[k], rest[k].abs())
-      greater = least[k] ^ rest[k].abs() ^ lesser  // `max` would wait for the unit that does `min`.
+      (lesser, greater) = in_order(least[k], rest[k].abs())
       least[k] = lesser
       second[k] = min(second[k], greater)
-      signs[k] ^= rest[k]
+      signs[k] = sign_of_product(signs[k], rest[k])
     }
 
     messages[at] = rest
@@ -237,13 +290,23 @@ inline fn update_any_layer(
   }
 
   for at, edge in edges {
-    var total = copy messages[at], message = [i8(0); word_bits]
+    invariant if are_apart(edges, totals.size) { update.is_done(0, at, totals, messages) }
+    invariant every later in at..edges.size { update.is_input(later, messages[later]) }
+
+    rest = copy messages[at]
+    prove update.is_input(at, rest)
+    var message = [i8(0); word_bits]
     for k in 0..word_bits {
-      if_positive = if total[k].abs() == least[k] { for_least[k] } else { for_most[k] }
-      message[k] = with_sign(if_positive, total[k])
-      total[k] = total[k].saturating_add(message[k])
+      if_positive = if rest[k].abs() == least[k] { for_least[k] } else { for_most[k] }
+      message[k] = with_sign(if_positive, rest[k])
     }
 
+    prove every k in 0..word_bits { message[k] == reply(update.inputs(k), at) } by {
+      unfold reply(update.inputs(k), at)
+    }
+
+    total = total_of(rest, message)
+    prove update.is_output(at, total, message)
     totals[edge.column] = total
     messages[at] = message
   }
@@ -251,12 +314,26 @@ inline fn update_any_layer(
 
 // Returns what's left of an edge's totals without its own last message.
 inline fn rest_of(totals: [SoftWord], edge: Edge, message: SoftWord, is_first: Bool) -> SoftWord {
+  claim edge.column < totals.size and every k in 0..word_bits {
+    result[k] == saturated(
+      Int(totals[edge.column][(k + edge.turn) % word_bits]) - if is_first { 0 } else { message[k] }
+    )
+  }
+
   var rest = rotated(totals[edge.column], edge.turn)
   if not is_first {
     for k in 0..word_bits { rest[k] = rest[k].saturating_sub(message[k]) }
   }
 
   rest
+}
+
+inline fn total_of(rest: SoftWord, message: SoftWord) -> SoftWord {
+  claim every k in 0..word_bits { result[k] == saturated(Int(rest[k]) + message[k]) }
+
+  var total = [i8(0); word_bits]
+  for k in 0..word_bits { total[k] = rest[k].saturating_add(message[k]) }
+  total
 }
 
 // Min-sum overstates how sure a check is, so each message is weakened by one step, which is half a
@@ -266,7 +343,25 @@ inline fn strength_of(magnitude: Magnitude) -> i8 { i8(magnitude.saturating_sub(
 
 // `sign < 0` compiles to an instruction that waits for the busiest unit, and this test doesn't.
 inline fn with_sign(value: i8, sign: i8) -> i8 {
+  claim if value > -128 {
+    result == if sign < 0 { -value } else { value }
+  }
+
   if sign <= -1 { 0 -% value } else { value }
+}
+
+inline fn sign_of_product(a: i8, b: i8) -> i8 {
+  claim (result < 0) == ((a < 0) != (b < 0))
+
+  a ^ b
+}
+
+// `max` would wait for the unit that does `min`.
+inline fn in_order(a: u8, b: u8) -> (u8, u8) {
+  claim result.0 == min(a, b) and result.1 == max(a, b)
+
+  lesser = min(a, b)
+  (lesser, a ^ b ^ lesser)
 }
 
 // For each turn, the lane that each lane is taken from.
