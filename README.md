@@ -51,6 +51,8 @@ Proved:
 - No accepted code has a cycle of length four: in its full matrix, no two checks share two bits.
 - The parity test passes a page exactly when every check covers an even number of set bits, and the
   decoder calls a page good exactly when it passes that test.
+- The decoder's answer is exactly that of min-sum, as src/min_sum.stet defines it from the code and
+  the readings alone. So neither the page that was written nor an earlier page can change it.
 - With any accepted code, an encoded page satisfies all the parity checks and holds its data
   unchanged, and encoding never stops the program.
 - A page is judged recovered only if it was called good and equals what was written, and any other

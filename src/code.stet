@@ -103,11 +103,15 @@ pub proof fn no_two_checks_share_two_bits(code: Code, a: Check, b: Check, x: Bit
 }
 
 // Whether the page satisfies every parity check.
-pub fn Code.is_codeword(self, page: [u64]) -> Bool {
-  require page.size == @words
-  claim result == every layer in @layers {
+pub spec fn Code.passes(self, page: [u64]) -> Bool {
+  every layer in @layers {
     every check in 0..word_bits { ones_in_check(layer, check, page) % 2 == 0 }
   }
+}
+
+pub fn Code.is_codeword(self, page: [u64]) -> Bool {
+  require page.size == @words
+  claim result == @passes(page)
 
   @layers.all(layer => syndrome(layer, page) == 0)
 }

@@ -3,13 +3,15 @@
 //
 // A word's totals are its bits' readings, plus the latest message from each check. They're left as
 // the last layer rotated them, so that a block costs one rotation and not two.
-part proofs/layer
+part proofs/decoder, proofs/layer
 
 import masks
 import cpu/simd512
-import ./code { Code, Shift, word_bits }
+import ./code { Code, Shift, bit_of, same_bits, sum_of, word_bits }
 import ./crystal { SoftWord }
-import ./min_sum { is_odd, least_but, least_of, magnitude, reply, saturated }
+import ./min_sum {
+  Decoding, is_odd, least_but, least_of, magnitude, place_of, reply, saturated, word_of,
+}
 
 // A check's message is the least magnitude among its other bits, weakened by one step. So capping
 // the magnitudes here keeps the messages within 6 bits.
@@ -39,9 +41,15 @@ pub type Decoder {
     every edge in later_edges { edge.column < turns.size }
 
 pub fn Decoder.new(code: Code) -> Decoder {
+  claim result.is_for(code)
+
   var turns = List<Shift>.filled(code.words, 0)
-  first_edges = edges_of(code, edit turns)
-  later_edges = edges_of(code, edit turns)
+  first_edges = edges_of(code, edit turns, is_first: proof_only(true))
+  later_edges = edges_of(code, edit turns, is_first: proof_only(false))
+  prove every column in 0..code.words { turns[column] == turn_at(code, false, 0, column) } by {
+    turns_repeat(code, code.layers.size, column)
+  }
+
   Decoder {
     degrees: code.layers.map(layer => layer.size),
     messages: List.filled(first_edges.size, [0; word_bits]),
@@ -51,15 +59,47 @@ pub fn Decoder.new(code: Code) -> Decoder {
   }
 }
 
+// Whether this is the working memory for that code, whatever pages it has been used on.
+pub spec fn Decoder.is_for(self, code: Code) -> Bool {
+  @degrees == code.layers.map(layer => layer.size)
+    and are_edges(code, true, @first_edges, code.layers.size)
+    and are_edges(code, false, @later_edges, code.layers.size)
+    and are_turns(code, false, 0, @turns)
+}
+
 // Follows each word's rotation through one iteration.
-fn edges_of(code: Code, edit turns: [Shift]) -> List<Edge> {
+fn edges_of(code: Code, edit turns: [Shift], is_first: ProofOnly<Bool>) -> List<Edge> {
+  proved require are_turns(code, is_first, 0, turns)
+  claim are_edges(code, is_first, result, code.layers.size)
+  claim are_turns(code, is_first, code.layers.size, turns)
+
   var edges = List<Edge>()
-  for layer in code.layers {
-    for block in layer {
+  for layer, blocks in code.layers {
+    invariant are_edges(code, is_first, edges, layer) and are_turns(code, is_first, layer, turns)
+
+    spec earlier = edges
+    for at, block in blocks {
+      invariant edges.size == earlier.size + at and edges[..earlier.size] == earlier
+      invariant every done in 0..at {
+        is_edge(code, is_first, layer, done, edges[earlier.size + done])
+      }
+
+      invariant turns.size == code.words and every column in 0..code.words {
+        turns[column] == turn_at(
+          code,
+          is_first,
+          layer + Int(place_of(blocks, column) is some(place) and place < at),
+          column,
+        )
+      }
+
+      proof places_are_unique(code, layer)
       turn = (block.shift - turns[block.column]).floor_mod(word_bits)
       edges.push(Edge { column: u32(block.column), turn: u8(turn) })
       turns[block.column] = block.shift
     }
+
+    proof starts_are_in_order(code, layer)
   }
 
   edges
@@ -69,8 +109,7 @@ fn edges_of(code: Code, edit turns: [Shift]) -> List<Edge> {
 // first codeword that it reaches, which may not be the one that was written. `totals` starts as the
 // page's readings, and is used up.
 //
-// `known` can be any codeword, and doesn't change the answer. It only saves testing the parity of a
-// guess that equals it.
+// `known` can be any codeword. It only saves testing the parity of a guess that equals it.
 pub fn Decoder.decode(
   edit self,
   code: Code,
@@ -79,20 +118,37 @@ pub fn Decoder.decode(
   known: [u64],
   edit page: [u64],
 ) -> Bool {
+  spec decoding = Decoding { code, readings: old totals }
   require totals.size == code.words, page.size == code.words, @turns.size == code.words
-  proved require known.size == code.words and code.is_codeword(known)
+  proved require @is_for(code), known.size == code.words and code.is_codeword(known)
   claim result == code.is_codeword(page)
+  claim @is_for(code)
 
+  // So neither `known` nor an earlier page can change the answer.
+  claim page == decoding.answer(max_iterations)
+
+  proof readings_are_the_start(decoding, @messages)
   var iterations = 0
   loop {
+    invariant 0 <= iterations <= max_iterations and @is_for(code)
+    invariant has_reached(decoding, iterations, 0, totals, @messages)
+    invariant decoding.answer_from(iterations, max_iterations) == decoding.answer(max_iterations)
+
     is_first = iterations == 0
+    proof signs_are_the_guess(self, decoding, iterations, totals)
     if iterations == max_iterations or @first_layer_holds(totals, is_first) {
       @decide(totals, is_first, edit page)
       if page == known or code.is_codeword(page) { return true }
       if iterations == max_iterations { return false }
     }
 
-    if is_first { @first_iteration(edit totals) } else { @later_iteration(edit totals) }
+    prove not code.passes(decoding.guess(iterations))
+    if is_first {
+      @first_iteration(edit totals, proof_only(decoding))
+    } else {
+      @later_iteration(edit totals, proof_only(decoding), proof_only(iterations))
+    }
+
     iterations += 1
   }
 }
@@ -100,12 +156,16 @@ pub fn Decoder.decode(
 // Most pages that aren't yet codewords fail this, which is much quicker than deciding every word.
 simd fn Decoder.first_layer_holds(self, totals: [SoftWord], is_first: Bool) -> Bool {
   require totals.size == @turns.size
+  claim result
+    == (signs_sum(if is_first { @first_edges } else { @later_edges }, totals, @degrees[0]) == 0)
 
   simd512.enable()
 
   edges = if is_first { @first_edges[..] } else { @later_edges[..] }
   var syndrome: u64 = 0
-  for edge in edges[..@degrees[0]] {
+  for at, edge in edges[..@degrees[0]] {
+    invariant syndrome == signs_sum(edges, totals, at)
+
     syndrome ^= sign_bits(totals[edge.column]).rotate_right(Int(edge.turn))
   }
 
@@ -114,6 +174,9 @@ simd fn Decoder.first_layer_holds(self, totals: [SoftWord], is_first: Bool) -> B
 
 simd fn Decoder.decide(self, totals: [SoftWord], is_first: Bool, edit page: [u64]) {
   require page.size == totals.size, @turns.size == totals.size
+  claim every column in 0..page.size {
+    page[column] == sign_bits(totals[column]).rotate_left(if is_first { 0 } else { @turns[column] })
+  }
 
   simd512.enable()
 
@@ -125,18 +188,36 @@ simd fn Decoder.decide(self, totals: [SoftWord], is_first: Bool, edit page: [u64
 
 inline fn sign_bits(word: SoftWord) -> u64 { masks.bitmask_x64(k => word[k] < 0) }
 
-simd fn Decoder.first_iteration(edit self, edit totals: [SoftWord]) {
+simd fn Decoder.first_iteration(edit self, edit totals: [SoftWord], decoding: ProofOnly<Decoding>) {
   require totals.size == @turns.size
+  proved require @is_for(decoding.code), has_reached(decoding, 0, 0, totals, @messages)
+  claim has_reached(decoding, 1, 0, totals, @messages)
 
   simd512.enable()
-  iterate(@degrees, @first_edges, edit totals, edit @messages, is_first: true)
+  iterate(
+    @degrees,
+    @first_edges,
+    edit totals,
+    edit @messages,
+    decoding,
+    proof_only(0),
+    is_first: true,
+  )
 }
 
-simd fn Decoder.later_iteration(edit self, edit totals: [SoftWord]) {
+simd fn Decoder.later_iteration(
+  edit self,
+  edit totals: [SoftWord],
+  decoding: ProofOnly<Decoding>,
+  iteration: ProofOnly<Size>,
+) {
   require totals.size == @turns.size
+  proved require @is_for(decoding.code), iteration > 0
+  proved require has_reached(decoding, iteration, 0, totals, @messages)
+  claim has_reached(decoding, iteration + 1, 0, totals, @messages)
 
   simd512.enable()
-  iterate(@degrees, @later_edges, edit totals, edit @messages, is_first: false)
+  iterate(@degrees, @later_edges, edit totals, edit @messages, decoding, iteration, is_first: false)
 }
 
 // The first iteration has no messages to take back, so it never reads the last page's.
@@ -145,31 +226,62 @@ inline fn iterate(
   all_edges: [Edge],
   edit totals: [SoftWord],
   edit all_messages: [SoftWord],
+  decoding: ProofOnly<Decoding>,
+  iteration: ProofOnly<Size>,
   is_first: Bool,
 ) {
+  spec code = decoding.code
   require all_messages.size == all_edges.size
+  proved require is_first == (iteration == 0), degrees == code.layers.map(layer => layer.size)
+  proved require are_edges(code, is_first, all_edges, code.layers.size)
+  proved require has_reached(decoding, iteration, 0, totals, all_messages)
+  claim has_reached(decoding, iteration + 1, 0, totals, all_messages)
 
   var start: Size = 0
-  for degree in degrees {
-    edges = all_edges[start..start + degree]
-    edit messages = all_messages[start..start + degree]
-    match degree {
-      4 => update_short_layer<4>(edges, edit totals, edit messages, is_first)
-      5 => update_short_layer<5>(edges, edit totals, edit messages, is_first)
-      6 => update_short_layer<6>(edges, edit totals, edit messages, is_first)
-      7 => update_short_layer<7>(edges, edit totals, edit messages, is_first)
-      8 => update_short_layer<8>(edges, edit totals, edit messages, is_first)
-      9 => update_short_layer<9>(edges, edit totals, edit messages, is_first)
-      10 => update_short_layer<10>(edges, edit totals, edit messages, is_first)
-      11 => update_short_layer<11>(edges, edit totals, edit messages, is_first)
-      12 => update_short_layer<12>(edges, edit totals, edit messages, is_first)
-      13 => update_short_layer<13>(edges, edit totals, edit messages, is_first)
-      14 => update_short_layer<14>(edges, edit totals, edit messages, is_first)
-      15 => update_short_layer<15>(edges, edit totals, edit messages, is_first)
-      else => update_any_layer(edges, edit totals, edit messages, is_first)
-    }
+  for layer, degree in degrees {
+    invariant start == start_of(code, layer)
+    invariant has_reached(decoding, iteration, layer, totals, all_messages)
 
+    spec (totals_before, messages_before) = (totals, all_messages)
+    update_layer(
+      all_edges[start..start + degree],
+      edit totals,
+      edit all_messages[start..start + degree],
+      is_first,
+    )
+    proof layer_is_min_sum(
+      decoding, iteration, layer, all_edges, totals_before, messages_before, totals, all_messages,
+    )
     start += degree
+  }
+
+  proof next_iteration_starts(decoding, iteration, totals, all_messages)
+}
+
+inline fn update_layer(
+  edges: [Edge],
+  edit totals: [SoftWord],
+  edit messages: [SoftWord],
+  is_first: Bool,
+) {
+  spec update = Update { edges, totals: old totals, messages: old messages, is_first }
+  require messages.size == edges.size
+  claim if are_apart(edges, totals.size) { update.is_done(0, edges.size, totals, messages) }
+
+  match edges.size {
+    4 => update_short_layer<4>(edges, edit totals, edit messages, is_first)
+    5 => update_short_layer<5>(edges, edit totals, edit messages, is_first)
+    6 => update_short_layer<6>(edges, edit totals, edit messages, is_first)
+    7 => update_short_layer<7>(edges, edit totals, edit messages, is_first)
+    8 => update_short_layer<8>(edges, edit totals, edit messages, is_first)
+    9 => update_short_layer<9>(edges, edit totals, edit messages, is_first)
+    10 => update_short_layer<10>(edges, edit totals, edit messages, is_first)
+    11 => update_short_layer<11>(edges, edit totals, edit messages, is_first)
+    12 => update_short_layer<12>(edges, edit totals, edit messages, is_first)
+    13 => update_short_layer<13>(edges, edit totals, edit messages, is_first)
+    14 => update_short_layer<14>(edges, edit totals, edit messages, is_first)
+    15 => update_short_layer<15>(edges, edit totals, edit messages, is_first)
+    else => update_any_layer(edges, edit totals, edit messages, is_first)
   }
 }
 

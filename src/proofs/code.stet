@@ -39,6 +39,21 @@ pub proof fn Code.zero_sums_make_a_codeword(self, page: [u64]) {
   }
 }
 
+pub proof fn Code.codewords_have_zero_sums(self, page: [u64], layer: Size) {
+  require @passes(page), layer < @layers.size
+  claim sum_of(@layers[layer], page) == 0
+
+  prove every check in 0..word_bits { not bit_of(sum_of(@layers[layer], page), check) } by {
+    sum_has_the_checks(@layers[layer], page, check)
+  }
+
+  same_bits(sum_of(@layers[layer], page), 0)
+}
+
+pub proof fn same_bits(a: u64, b: u64) {
+  claim if (every k in 0..64 { bit_of(a, k) == bit_of(b, k) }) { a == b } by bits
+}
+
 // What the page's parity adds to a layer's sum.
 pub spec fn staircase_sum(layer: Int, count: Int, page: [u64]) -> u64 {
   require 0 <= layer < count <= page.size
