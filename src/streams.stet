@@ -1,6 +1,7 @@
 // Eight of `random`'s streams side by side, one in each vector lane. They give exactly the numbers
 // that `random.stream` does, which are xoshiro256**'s, seeded by SplitMix64.
 import cpu/simd512
+import ./stream { Stream }
 
 pub const lanes = 8
 pub type Lane = Int where 0 <= it < lanes
@@ -12,10 +13,23 @@ pub type Words = [u64; lanes]
 // same numbers, and a step takes one instruction less.
 pub type Streams { b: Words, next_b: Words, next_a: Words, next_mix: Words }
 
+pub spec fn Streams.lane(self, k: Lane) -> Stream {
+  usual_state(@b[k], @next_b[k], @next_a[k], @next_mix[k])
+}
+
+spec fn usual_state(b: u64, next_b: u64, next_a: u64, next_mix: u64) -> Stream {
+  opaque
+
+  mix = (next_mix ^ next_b).rotate_right(45)
+  Stream { a: next_a ^ mix, b, c: next_b ^ next_a ^ mix ^ b, d: mix ^ b }
+}
+
 const splitmix_step: u64 = 0x9e37_79b9_7f4a_7c15
 
 // Returns the seed's streams from number `first` on.
 pub simd fn Streams.new(seed: u64, first: Int) -> Streams {
+  claim every k in 0..lanes { result.lane(k) == Stream.numbered(seed, first + k) }
+
   simd512.enable()
 
   var streams = Streams {
@@ -26,8 +40,13 @@ pub simd fn Streams.new(seed: u64, first: Int) -> Streams {
   }
 
   for k in 0..lanes {
+    invariant every done in 0..k { streams.lane(done) == Stream.numbered(seed, first + done) }
+
     start = seed +% (u64.wrap(first) +% u64(k)) *% 4 *% splitmix_step
     (a, b, c, d) = (splitmix(start, 1), splitmix(start, 2), splitmix(start, 3), splitmix(start, 4))
+    prove u64.wrap(first) +% u64(k) == u64.wrap(first + k)
+    prove Stream { a, b, c, d } == Stream.numbered(seed, first + k)
+    proof state_is_kept(a, b, c, d)
     streams.b[k] = b
     streams.next_b[k] = a ^ b ^ c
     streams.next_a[k] = a ^ b ^ d
@@ -45,6 +64,17 @@ inline fn splitmix(start: u64, steps: u64) -> u64 {
 }
 
 pub inline fn Streams.next(edit self) -> Words {
+  claim every k in 0..lanes {
+    result[k] == (old self).lane(k).first() and @lane(k) == (old self).lane(k).rest()
+  } by {
+    step_is_usual(
+      (old self).b[k],
+      (old self).next_b[k],
+      (old self).next_a[k],
+      (old self).next_mix[k],
+    )
+  }
+
   var numbers = [u64(0); lanes]
   for k in 0..lanes {
     b = @b[k]
@@ -60,9 +90,40 @@ pub inline fn Streams.next(edit self) -> Words {
 
 // Fills `words` with the streams' next numbers.
 pub simd fn Streams.fill(edit self, edit words: [Words]) {
+  claim every at in 0..words.size {
+    every k in 0..lanes { words[at][k] == (old self).lane(k).number(at) }
+  }
+
+  claim @are_after(old self, words.size)
+
   simd512.enable()
 
   var streams = copy self
-  for at in 0..words.size { words[at] = streams.next() }
+  for at in 0..words.size {
+    invariant streams.are_after(self, at)
+    invariant every done in 0..at {
+      every k in 0..lanes { words[done][k] == @lane(k).number(done) }
+    }
+
+    words[at] = streams.next()
+  }
+
   self = streams
+}
+
+pub spec fn Streams.are_after(self, start: Streams, count: Int) -> Bool {
+  every k in 0..lanes { @lane(k) == start.lane(k).after(count) }
+}
+
+proof fn state_is_kept(a: u64, b: u64, c: u64, d: u64) {
+  claim usual_state(b, a ^ b ^ c, a ^ b ^ d, a ^ b ^ c ^ (b ^ d).rotate_left(45))
+    == Stream { a, b, c, d }
+}
+
+proof fn step_is_usual(b: u64, next_b: u64, next_a: u64, next_mix: u64) {
+  spec state = usual_state(b, next_b, next_a, next_mix)
+  spec later_b = b ^ (b <<% 17) ^ next_a
+  claim state.b == b
+  claim state.rest()
+    == usual_state(next_b, later_b, next_a ^ next_mix, next_mix.rotate_left(45) ^ later_b)
 }
