@@ -3,12 +3,15 @@
 // A pixel's 32 random bits choose a slot of its scene's alias table, and are compared with that
 // slot's entry. The top bytes of the two settle that 255 times in 256, so the tables are cut down
 // to bytes that a vector can look up by shuffles. The pixels that tie are then read one by one.
+part proofs/patch
+
 import masks
 import cpu/simd
 import cpu/simd512
 import ./alias
-import ./code { Shift, word_bits }
+import ./code { Shift, bit_of, word_bits }
 import ./crystal { Crystal, SoftWord, levels, neighbor_counts }
+import ./exposure { half_of, reading_of }
 import ./streams { Streams, Words, lanes }
 
 // A patch is eight adjacent pixels of a row, in each of the eight pages.
@@ -35,21 +38,44 @@ type Tables {
   }
 
 pub type Detector {
-  crystal: Crystal,
+  pub readonly crystal: Crystal,
   tables: Tables,
   own_readings: Table,  // for a draw that's below the entry
 }
+  claim every index in 0..2 * levels {
+    @own_readings[index] == u8.wrap(@crystal.soft_of_level[index % levels])
+  }
+  claim every count in 0..neighbor_counts {
+    every index in 0..2 * levels {
+      has_entry(
+        @crystal,
+        count,
+        index,
+        @tables.tops[count][index],
+        @tables.alias_readings[count][index],
+      )
+    }
+  }
 
 pub fn Detector.new(crystal: Crystal) -> Detector {
+  claim identical(result.crystal, crystal)
+
   blank = [u8(0); 2 * levels]
   var tops = [blank; neighbor_counts], alias_readings = [blank; neighbor_counts]
   var pairs = [u32(0); neighbor_counts * 2 * levels], own_readings = blank
   for index in 0..2 * levels {
+    invariant every count in 0..neighbor_counts {
+      every done in 0..index {
+        has_entry(crystal, count, done, tops[count][done], alias_readings[count][done])
+      }
+    }
+
     (bit, slot) = (index / levels, index % levels)
     own_readings[index] = u8.wrap(crystal.soft_of_level[slot])
     for count in 0..neighbor_counts {
       entry = crystal.slots[(bit * neighbor_counts + count) * levels + slot]
       (top, reading) = (u8(entry >> 24), u8.wrap(crystal.soft_of_level[alias.slot_of(entry)]))
+      prove has_entry(crystal, count, index, top, reading)
       tops[count][index] = top
       alias_readings[count][index] = reading
       pairs[count * 2 * levels + index] = u32(top) | (u32(reading) << 8)
@@ -169,12 +195,27 @@ inline fn scenes_of(above: Words, words: Words, below: Words) -> Scenes {
 
 // Returns the patch's readings, and a mask of the pixels that tied, whose readings may be wrong.
 inline fn Detector.read_patch(self, band: Band, patch: BandPatch, draws: Draws) -> (Patch, u64) {
+  spec lit_mask = band.scenes[0][patch]
+  claim every k in 0..patch_pixels {
+    bit_of(result.1, k)
+      or i8.wrap(result.0[k]) == reading_of(
+        @crystal,
+        bit_of(lit_mask, k),
+        lit_neighbors(band.crowding(patch), k),
+        draw_of(draws, k),
+      )
+  }
+
   (low_bytes, top_bytes) = ends_of(draws)
   var index = [u8(0); patch_pixels]
   lit = band.scenes[0][patch]
   for k in 0..patch_pixels {
     slot = low_bytes[k] & (levels - 1)
     index[k] = if (lit >> k) & 1 == 1 { slot + levels } else { slot }
+  }
+
+  prove every k in 0..patch_pixels {
+    index[k] & (2 * levels - 1) == index_of(bit_of(lit, k), draw_of(draws, k))
   }
 
   crowding = [
@@ -188,6 +229,14 @@ inline fn Detector.read_patch(self, band: Band, patch: BandPatch, draws: Draws) 
   own_readings = look_up(@own_readings, index)
   for k in 0..patch_pixels {
     readings[k] = if top_bytes[k] < tops[k] { own_readings[k] } else { alias_readings[k] }
+  }
+
+  prove every k in 0..patch_pixels {
+    top_bytes[k] == tops[k]
+      or i8.wrap(readings[k])
+        == reading_of(@crystal, bit_of(lit, k), lit_neighbors(crowding, k), draw_of(draws, k))
+  } by {
+    @bytes_are_enough(bit_of(lit, k), lit_neighbors(crowding, k), draw_of(draws, k))
   }
 
   (readings, masks.bitmask_x64(k => top_bytes[k] == tops[k]))
@@ -270,6 +319,12 @@ spec fn lit_neighbors(crowding: [u64; 4], k: Shift) -> Int {
 
 // Returns the lowest and the highest byte of each pixel's draw.
 inline fn ends_of(draws: Draws) -> (Patch, Patch) {
+  claim every k in 0..patch_pixels {
+    result.0[k] == u8.wrap(draw_of(draws, k)) and result.1[k] == draw_of(draws, k) >> 24
+  } by {
+    ends_of_halves(draws[k % patch_width / 2][k / patch_width], k % 2)
+  }
+
   early = with_ends_inside(bytes_of(draws[0]), bytes_of(draws[1]))
   late = with_ends_inside(bytes_of(draws[2]), bytes_of(draws[3]))
   (in_pixel_order(early, late, 0), in_pixel_order(early, late, 3))
@@ -322,6 +377,8 @@ inline fn Detector.settle(self, band: Band, tie_count: Size, rows: Size, edit so
 inline fn bit_at(word: u64, x: Shift) -> Int { Int((word >> x) & 1) }
 
 inline fn look_up(table: Table, index: Patch) -> Patch {
+  claim every k in 0..patch_pixels { result[k] == table[index[k] & (2 * levels - 1)] }
+
   entries = copy table
   var found = [u8(0); patch_pixels]
   for k in 0..patch_pixels { found[k] = entries[Int(index[k] & (2 * levels - 1))] }
@@ -342,12 +399,16 @@ inline fn choose(mask: u64, if_set: Patch, if_clear: Patch) -> Patch {
 }
 
 inline fn bytes_of(words: [u64; 8]) -> [u8; 64] {
+  claim every k in 0..64 { result[k] == byte_of(words[k / 8], k % 8) }
+
   var bytes = [u8(0); 64]
   for k in 0..8 { bytes.store_le64(8 * k, words[k]) }
   bytes
 }
 
 inline fn words_of(bytes: [u8; 64]) -> [u64; 8] {
+  claim every k in 0..64 { bytes[k] == byte_of(result[k / 8], k % 8) }
+
   var words = [u64(0); 8]
   for k in 0..8 { words[k] = bytes.load_le64(8 * k) }
   words

@@ -1,0 +1,52 @@
+// Why the byte tables and the shuffles give a patch's pixels their own readings.
+part of detector
+
+// Whether the tables have the crystal's entry for this count of neighbors, at this index.
+spec fn has_entry(crystal: Crystal, count: Int, index: Int, top: u8, alias_reading: u8) -> Bool {
+  opaque
+
+  require 0 <= count < neighbor_counts, 0 <= index < 2 * levels
+
+  entry = crystal.slots[(index / levels * neighbor_counts + count) * levels + index % levels]
+  top == entry >> 24 and alias_reading == u8.wrap(crystal.soft_of_level[alias.slot_of(entry)])
+}
+
+spec fn draw_of(draws: Draws, pixel: Shift) -> u32 {
+  half_of(draws[pixel % patch_width / 2][pixel / patch_width], pixel % 2)
+}
+
+spec fn Band.crowding(self, patch: BandPatch) -> [u64; 4] {
+  [@scenes[1][patch], @scenes[2][patch], @scenes[3][patch], @scenes[4][patch]]
+}
+
+spec fn index_of(is_lit: Bool, draw: u32) -> Int { Int(is_lit) * levels + alias.slot_of(draw) }
+
+proof fn top_bytes_settle_it(draw: u32, entry: u32) {
+  claim if draw >> 24 != entry >> 24 {
+    alias.outcome(draw, entry) == alias.slot_of(if draw >> 24 < entry >> 24 { draw } else { entry })
+  }
+}
+
+proof fn Detector.bytes_are_enough(self, is_lit: Bool, count: Size, draw: u32) {
+  require count < neighbor_counts
+
+  spec index = index_of(is_lit, draw)
+  spec top = @tables.tops[count][index]
+  claim if draw >> 24 != top {
+    reading_of(@crystal, is_lit, count, draw) == i8.wrap(
+      if draw >> 24 < top { @own_readings[index] } else { @tables.alias_readings[count][index] }
+    )
+  }
+
+  prove has_entry(@crystal, count, index, top, @tables.alias_readings[count][index])
+  unfold has_entry(@crystal, count, index, top, @tables.alias_readings[count][index])
+  unfold reading_of(@crystal, is_lit, count, draw)
+  scene = Int(is_lit) * neighbor_counts + count
+  top_bytes_settle_it(draw, @crystal.slots[scene * levels + alias.slot_of(draw)])
+}
+
+proof fn ends_of_halves(number: u64, half: Size) {
+  require half < 2
+  claim byte_of(number, 4 * half) == u8.wrap(half_of(number, half))
+  claim byte_of(number, 4 * half + 3) == half_of(number, half) >> 24
+}
