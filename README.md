@@ -55,6 +55,8 @@ Proved:
   the readings alone. So neither the page that was written nor an earlier page can change it.
 - With any accepted code, an encoded page satisfies all the parity checks and holds its data
   unchanged, and encoding never stops the program.
+- Every pixel gets the reading that src/exposure.stet defines from the crystal's tables, its own
+  page and that page's random stream.
 - A page is judged recovered only if it was called good and equals what was written, and any other
   outcome adds one to the failures. Feeding each page to that judgment, and adding up the threads'
   counts, are only tested.

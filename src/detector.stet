@@ -3,7 +3,7 @@
 // A pixel's 32 random bits choose a slot of its scene's alias table, and are compared with that
 // slot's entry. The top bytes of the two settle that 255 times in 256, so the tables are cut down
 // to bytes that a vector can look up by shuffles. The pixels that tie are then read one by one.
-part proofs/patch
+part proofs/patch, proofs/scan
 
 import masks
 import cpu/simd
@@ -11,8 +11,8 @@ import cpu/simd512
 import ./alias
 import ./code { Shift, bit_of, word_bits }
 import ./crystal { Crystal, SoftWord, levels, neighbor_counts }
-import ./exposure { half_of, reading_of }
-import ./streams { Streams, Words, lanes }
+import ./exposure { Exposure, half_of, lit_around, reading_of }
+import ./streams { Lane, Streams, Words, lanes, page_of }
 
 // A patch is eight adjacent pixels of a row, in each of the eight pages.
 const patch_width = 8
@@ -92,10 +92,11 @@ type Draws = [Words; patch_width / 2]
 const band_rows = 8
 const band_patches = band_rows * patches
 type BandPatch = Int where 0 <= it < band_patches
+type BandScenes = [[u64; band_patches]; neighbor_counts]  // as in Scenes
 
 // The working memory for reading, which can be reused.
 pub type Band {
-  scenes: [[u64; band_patches]; neighbor_counts],  // as in Scenes
+  scenes: BandScenes,
 
   // For each patch that has ties: its number, its draws, and a mask of the pixels that tied.
   patches: [BandPatch; band_patches],
@@ -120,7 +121,20 @@ pub simd fn Detector.read(
   edit band: Band,
   edit soft: [SoftWord],
 ) {
+  spec scan = Scan { crystal: @crystal, pages, streams }
   require soft.size == lanes * pages.size
+
+  // A page's readings don't depend on the pages beside it, or on what was in `band` or `soft`.
+  claim every lane in 0..lanes {
+    soft.chunk(lane, pages.size)
+      == Exposure {
+        crystal: @crystal,
+        page: page_of(pages, lane),
+        noise: streams.lane(lane),
+      }.readings()
+  } by {
+    scan.page_is_read(soft, lane)
+  }
 
   simd512.enable()
   simd.enable_gathers()
@@ -129,41 +143,130 @@ pub simd fn Detector.read(
   var noise = copy streams, tie_count: Size = 0
   for row in 0..pages.size {
     invariant tie_count <= row % band_rows * patches
+    invariant row < pages.size or tie_count == 0
+    invariant noise.are_after(streams, 4 * row * patches)
+    invariant scan.has_scenes(band.scenes, band_start(row), row % band_rows * patches)
+    invariant scan.has_ties(band, band_start(row), tie_count, row % band_rows * patches)
+    invariant scan.is_read(soft, band, band_start(row), tie_count, row * patches)
 
+    spec base = band_start(row)
     above = if row > 0 { copy pages[row - 1] } else { dark }
     below = if row + 1 < pages.size { copy pages[row + 1] } else { dark }
-    scenes = scenes_of(above, pages[row], below)
     first = row % band_rows * patches
-    for at in 0..neighbor_counts {
-      for patch in 0..patches { band.scenes[at][first + patch] = scenes[at][patch] }
-    }
+    prove above == scan.row(row - 1) and pages[row] == scan.row(row) and below == scan.row(row + 1)
+    store_scenes(scenes_of(above, pages[row], below), first, edit band.scenes)
+    prove scan.has_scenes(band.scenes, base, first + patches)
 
     var readings = [dark; patches]
     for patch in 0..patches {
       invariant tie_count <= first + patch
+      invariant noise.are_after(streams, 4 * (row * patches + patch))
+      invariant scan.has_ties(band, base, tie_count, first + patch)
+      invariant scan.is_read(soft, band, base, tie_count, row * patches)
+      invariant every done in 0..patch {
+        every k in 0..patch_pixels {
+          scan.is_in_patch(readings[done], row * patches + done, k)
+            or is_tied(band.patches, band.ties, tie_count, first + done, k)
+        }
+      }
 
-      draws = [noise.next(), noise.next(), noise.next(), noise.next()]
+      draws = next_draws(edit noise, proof_only(scan), proof_only(row * patches + patch))
       (reading, ties) = @read_patch(band, first + patch, draws)
       readings[patch] = words_of(reading)
+      prove every k in 0..patch_pixels {
+        bit_of(ties, k) or scan.is_in_patch(readings[patch], row * patches + patch, k)
+      } by {
+        scan.band_gives_the_reading(band, base, first + patch, draws, k)
+      }
 
-      // The next patch overwrites these, unless something tied.
-      band.patches[tie_count] = first + patch
-      for pair in 0..patch_width / 2 { band.draws[tie_count][pair] = draws[pair] }
-      band.ties[tie_count] = ties
-      tie_count += Int(ties != 0)
+      band.put_aside(edit tie_count, first + patch, draws, ties)
     }
 
-    for page in 0..lanes {
-      var own = [u64(0); patches]
-      for patch in 0..patches { own[patch] = readings[patch][page] }
-      bytes = bytes_of(own)
-      for x in 0..word_bits { soft[page * pages.size + row][x] = i8.wrap(bytes[x]) }
+    spec before = soft
+    store_row(readings, pages.size, row, edit soft)
+    prove every patch in 0..(row + 1) * patches {
+      every k in 0..patch_pixels {
+        scan.is_right(soft, patch, k)
+          or is_tied(band.patches, band.ties, tie_count, patch - base, k)
+      }
+    } by {
+      scan.row_is_stored(readings, row, before, soft, patch, k)
     }
 
     if row % band_rows == band_rows - 1 or row + 1 == pages.size {
-      @settle(band, tie_count, pages.size, edit soft[row - row % band_rows..])
+      @settle(band, tie_count, pages.size, row, edit soft, proof_only(scan))
       tie_count = 0
     }
+  }
+}
+
+inline fn next_draws(edit noise: Streams, scan: ProofOnly<Scan>, patch: ProofOnly<Size>) -> Draws {
+  proved require noise.are_after(scan.streams, 4 * patch)
+  claim noise.are_after(scan.streams, 4 * (patch + 1)) and scan.has_draws(patch, result)
+
+  var draws = [[u64(0); lanes]; patch_width / 2]
+  for pair in 0..patch_width / 2 {
+    invariant noise.are_after(scan.streams, 4 * patch + pair)
+    invariant every done in 0..pair {
+      every k in 0..lanes {
+        draws[done][k] == scan.streams.lane(k).number(4 * patch + done)
+      }
+    }
+
+    draws[pair] = noise.next()
+  }
+
+  draws
+}
+
+// The next patch overwrites this entry, unless something tied.
+inline fn Band.put_aside(edit self, edit count: Size, patch: BandPatch, draws: Draws, ties: u64) {
+  require count < band_patches
+  claim every other: Int {
+    every k in 0..patch_pixels {
+      if is_tied(old @patches, old @ties, old count, other, k)
+          or (other == patch and bit_of(ties, k)) {
+        is_tied(@patches, @ties, count, other, k)
+      }
+    }
+  }
+
+  claim every at in 0..count {
+    @draws[at] == if at < old count { (old @draws)[at] } else { draws }
+  }
+
+  @patches[count] = patch
+  for pair in 0..patch_width / 2 { @draws[count][pair] = draws[pair] }
+  @ties[count] = ties
+  count += Int(ties != 0)
+}
+
+inline fn store_scenes(scenes: Scenes, first: Size, edit stored: BandScenes) {
+  require first + patches <= band_patches
+  claim every mask in 0..neighbor_counts {
+    every patch in 0..first + patches {
+      stored[mask][patch]
+        == if patch < first { (old stored)[mask][patch] } else { scenes[mask][patch - first] }
+    }
+  }
+
+  for at in 0..neighbor_counts {
+    for patch in 0..patches { stored[at][first + patch] = scenes[at][patch] }
+  }
+}
+
+inline fn store_row(readings: [Words; patches], rows: Size, row: Size, edit soft: [SoftWord]) {
+  require soft.size == lanes * rows, row < rows
+  claim is_stored(readings, rows, row, old soft, soft, lanes)
+
+  for page in 0..lanes {
+    invariant is_stored(readings, rows, row, old soft, soft, page)
+
+    var own = [u64(0); patches]
+    for patch in 0..patches { own[patch] = readings[patch][page] }
+    bytes = bytes_of(own)
+    prove page * rows + row == place_of(rows, page, row)
+    for x in 0..word_bits { soft[page * rows + row][x] = i8.wrap(bytes[x]) }
   }
 }
 
@@ -172,25 +275,89 @@ pub simd fn Detector.read(
 type Scenes = [[u64; patches]; neighbor_counts]
 
 inline fn scenes_of(above: Words, words: Words, below: Words) -> Scenes {
-  var scenes = [words; neighbor_counts]
-  for k in 0..lanes {
-    (left, right) = (words[k] <<% 1, words[k] >> 1)
-    (one_across, two_across) = (left | right, left & right)
-    (one_down, two_down) = (above[k] | below[k], above[k] & below[k])
-    scenes[1][k] = one_across | one_down
-    scenes[2][k] = two_across | two_down | (one_across & one_down)
-    scenes[3][k] = (two_across & one_down) | (one_across & two_down)
-    scenes[4][k] = two_across & two_down
+  claim every mask in 0..neighbor_counts {
+    every patch in 0..patches {
+      is_mask(above, words, below, mask, patch, result[mask][patch])
+    }
   }
 
+  var scenes = [words; neighbor_counts]
+  for k in 0..lanes {
+    invariant every done in 0..k {
+      every mask in 1..neighbor_counts {
+        scenes[mask][done] == crowding_of(above[done], words[done], below[done])[mask - 1]
+      }
+    }
+
+    [one, two, three, four] = crowding_of(above[k], words[k], below[k])
+    (scenes[1][k], scenes[2][k], scenes[3][k], scenes[4][k]) = (one, two, three, four)
+  }
+
+  spec by_page = scenes
   for at in 0..neighbor_counts {
-    by_page = bytes_of(scenes[at])
-    var by_patch = [u8(0); patches * lanes]
-    for k in 0..patches * lanes { by_patch[k] = by_page[k % lanes * patches + k / lanes] }
-    scenes[at] = words_of(by_patch)
+    invariant every later in at..neighbor_counts { scenes[later] == by_page[later] }
+    invariant every mask in 0..at {
+      every patch in 0..patches {
+        is_mask(above, words, below, mask, patch, scenes[mask][patch])
+      }
+    }
+
+    prove every k in 0..lanes {
+      every x in 0..word_bits {
+        bit_of(scenes[at][k], x) == is_in_mask(above[k], words[k], below[k], at, x)
+      }
+    }
+
+    scenes[at] = by_patch(scenes[at])
+    prove every patch in 0..patches { is_mask(above, words, below, at, patch, scenes[at][patch]) }
   }
 
   scenes
+}
+
+inline fn crowding_of(above: u64, word: u64, below: u64) -> [u64; 4] {
+  claim every x in 0..word_bits {
+    every at in 0..4 {
+      bit_of(result[at], x) == (lit_around(above, word, below, x) > at)
+    }
+  } by {
+    masks_count_neighbors(above, word, below, x)
+  }
+
+  (left, right) = (word <<% 1, word >> 1)
+  (one_across, two_across) = (left | right, left & right)
+  (one_down, two_down) = (above | below, above & below)
+  [
+    one_across | one_down,
+    two_across | two_down | (one_across & one_down),
+    (two_across & one_down) | (one_across & two_down),
+    two_across & two_down,
+  ]
+}
+
+// Turns a mask for each page into one for each patch.
+inline fn by_patch(by_page: Words) -> [u64; patches] {
+  claim every patch in 0..patches {
+    every k in 0..patch_pixels {
+      bit_of(result[patch], k)
+        == bit_of(by_page[k / patch_width], patch * patch_width + k % patch_width)
+    }
+  } by {
+    bit_of_byte(result[patch], k)
+    bit_of_byte(by_page[k / patch_width], patch * patch_width + k % patch_width)
+  }
+
+  bytes = bytes_of(by_page)
+  var moved = [u8(0); patches * lanes]
+  for k in 0..patches * lanes { moved[k] = bytes[k % lanes * patches + k / lanes] }
+  words = words_of(moved)
+  prove every patch in 0..patches {
+    every lane in 0..lanes { byte_of(words[patch], lane) == byte_of(by_page[lane], patch) }
+  } by {
+    prove moved[patch * lanes + lane] == bytes[lane * patches + patch]
+  }
+
+  words
 }
 
 // Returns the patch's readings, and a mask of the pixels that tied, whose readings may be wrong.
@@ -351,21 +518,53 @@ inline fn in_pixel_order(early: [u8; 64], late: [u8; 64], flip: Int) -> Patch {
 
 inline fn low_byte_of(pixel: Int) -> Int { pixel / 8 * 8 + pixel % 2 * 4 + pixel % 4 / 2 }
 
-// Reads the pixels that tied, by the whole of their draws. `soft` starts at the band's top row.
-inline fn Detector.settle(self, band: Band, tie_count: Size, rows: Size, edit soft: [SoftWord]) {
+// Reads the pixels that tied, by the whole of their draws. The band ends with `row`.
+inline fn Detector.settle(
+  self,
+  band: Band,
+  tie_count: Size,
+  rows: Size,
+  row: Size,
+  edit soft: [SoftWord],
+  scan: ProofOnly<Scan>,
+) {
+  spec base = band_start(row)
+  spec end = (row + 1) * patches
   require tie_count <= band_patches
+  proved require identical(scan.crystal, @crystal), row < rows, rows == scan.pages.size
+  proved require scan.has_scenes(band.scenes, base, end - base)
+  proved require scan.has_ties(band, base, tie_count, end - base)
+  proved require scan.is_read(soft, band, base, tie_count, end)
+  claim every patch in 0..end {
+    every k in 0..patch_pixels { scan.is_right(soft, patch, k) }
+  }
 
+  top = row - row % band_rows
   var next: Size = 0, ties = band.ties[0]
   while next < tie_count {
-    (at, patch) = (masks.first_set_bit(ties), band.patches[next])
-    var scene = bit_at(band.scenes[0][patch], at) * neighbor_counts
-    for count in 1..neighbor_counts { scene += bit_at(band.scenes[count][patch], at) }
+    invariant next >= tie_count or ties != 0
+    invariant every other in 0..end {
+      every k in 0..patch_pixels {
+        if scan.is_right(old soft, other, k) { scan.is_right(soft, other, k) }
+      }
+    }
 
-    page = at / patch_width
-    draw = u32.wrap(band.draws[next][at % patch_width / 2][page] >> (at % 2 * 32))
-    entry = @crystal.slots[scene * levels + alias.slot_of(draw)]
+    invariant every done in 0..min(next + 1, tie_count) {
+      every k in 0..patch_pixels {
+        if bit_of(band.ties[done], k) {
+          scan.is_right(soft, base + band.patches[done], k) or (done == next and bit_of(ties, k))
+        }
+      }
+    }
+
+    (at, patch) = (masks.first_set_bit(ties), band.patches[next])
+    proof scan.band_gives_the_reading(band, base, patch, band.draws[next], at)
+    reading = @read_pixel(band, patch, band.draws[next], at)
     x = patch % patches * patch_width + at % patch_width
-    soft[page * rows + patch / patches][x] = @crystal.soft_of_level[alias.outcome(draw, entry)]
+    spec before = soft
+    soft[at / patch_width * rows + top + patch / patches][x] = reading
+    prove x == x_of(base + patch, at) and (base + patch) / patches == top + patch / patches
+    proof scan.pixel_is_stored(before, soft, base + patch, at)
 
     // This moves on without a branch, since it's hard to predict which patches have a second tie.
     (left, later) = (masks.clear_first_set_bit(ties), band.ties[next + 1])
@@ -374,7 +573,33 @@ inline fn Detector.settle(self, band: Band, tie_count: Size, rows: Size, edit so
   }
 }
 
-inline fn bit_at(word: u64, x: Shift) -> Int { Int((word >> x) & 1) }
+inline fn Detector.read_pixel(self, band: Band, patch: BandPatch, draws: Draws, at: Shift) -> i8 {
+  spec is_lit = bit_of(band.scenes[0][patch], at)
+  spec neighbors = lit_neighbors(band.crowding(patch), at)
+  proved require every mask in 1..neighbor_counts {
+    bit_of(band.scenes[mask][patch], at) == (neighbors >= mask)
+  }
+
+  claim result == reading_of(@crystal, is_lit, neighbors, draw_of(draws, at))
+
+  var scene = bit_at(band.scenes[0][patch], at) * neighbor_counts
+  for count in 1..neighbor_counts {
+    invariant scene == Int(is_lit) * neighbor_counts + min(neighbors, count - 1)
+
+    scene += bit_at(band.scenes[count][patch], at)
+  }
+
+  draw = u32.wrap(draws[at % patch_width / 2][at / patch_width] >> (at % 2 * 32))
+  prove draw == draw_of(draws, at)
+  entry = @crystal.slots[scene * levels + alias.slot_of(draw)]
+  @crystal.soft_of_level[alias.outcome(draw, entry)]
+}
+
+inline fn bit_at(word: u64, x: Shift) -> Int {
+  claim result == Int(bit_of(word, x))
+
+  Int((word >> x) & 1)
+}
 
 inline fn look_up(table: Table, index: Patch) -> Patch {
   claim every k in 0..patch_pixels { result[k] == table[index[k] & (2 * levels - 1)] }

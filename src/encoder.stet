@@ -3,7 +3,7 @@ part proofs/encoder
 
 import cpu/simd512
 import ./code { Block, Code, staircase_sum, sum_of }
-import ./streams { Lane, Words, lanes }
+import ./streams { Words, lanes, page_of }
 
 // Fills in the pages' parity, which comes before their data.
 pub simd fn encode(code: Code, edit pages: [Words]) {
@@ -51,8 +51,6 @@ pub simd fn encode(code: Code, edit pages: [Words]) {
 inline fn carried(first: u64, word: Int, count: Int) -> u64 {
   first.rotate_right(1) ^ if word > count / 2 { first } else { 0 }
 }
-
-pub spec fn page_of(pages: [Words], lane: Lane) -> List<u64> { pages.map(words => words[lane]) }
 
 // Returns each page's `code.syndrome`.
 inline fn syndromes(layer: [Block], pages: [Words]) -> Words {

@@ -2,11 +2,30 @@
 // proved to work out, and none of it is built into the program.
 import ./alias
 import ./code { bit_of, word_bits }
-import ./crystal { Crystal, levels, neighbor_counts }
+import ./crystal { Crystal, SoftWord, levels, neighbor_counts }
 import ./stream { Stream }
 
 // All that a page's readings depend on.
 pub spec data Exposure { crystal: Crystal, page: List<u64>, noise: Stream }
+
+pub spec fn Exposure.readings(self) -> List<SoftWord> {
+  opaque
+
+  claim result.size == @page.size
+  claim every row in 0..@page.size {
+    every x in 0..word_bits { result[row][x] == @reading(row, x) }
+  }
+
+  range_list(0, @page.size).map(row => @readings_in(row))
+}
+
+spec fn Exposure.readings_in(self, row: Int) -> SoftWord {
+  claim every x in 0..word_bits { result[x] == @reading(row, x) }
+
+  var word = [i8(0); word_bits]
+  for x in 0..word_bits { word[x] = @reading(row, x) }
+  word
+}
 
 pub spec fn Exposure.reading(self, row: Int, x: Int) -> i8 {
   reading_of(@crystal, @is_lit(row, x), @lit_neighbors(row, x), @draw(row, x))

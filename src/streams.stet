@@ -9,6 +9,8 @@ pub type Lane = Int where 0 <= it < lanes
 // One number from each stream, or one word from each of the pages that they're for.
 pub type Words = [u64; lanes]
 
+pub spec fn page_of(pages: [Words], lane: Lane) -> List<u64> { pages.map(words => words[lane]) }
+
 // The usual state (a, b, c, d) is kept as b, and the next step's b, a and b ^ d. That gives the
 // same numbers, and a step takes one instruction less.
 pub type Streams { b: Words, next_b: Words, next_a: Words, next_mix: Words }

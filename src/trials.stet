@@ -8,7 +8,7 @@ import ./crystal { Crystal }
 import ./decoder { Decoder }
 import ./detector { Band, Detector }
 import ./encoder
-import ./streams { Streams, Words, lanes }
+import ./streams { Streams, Words, lanes, page_of }
 
 pub type Count = Int where it >= 1, "has to be at least 1"
 
@@ -106,9 +106,7 @@ fn try_pages(code: Code, detector: Detector, effort: Effort, seed: u64, first: I
 // Copies the pages out of their lanes, and puts them one after another.
 fn separate(pages: [Words], edit separated: [u64]) {
   require separated.size == lanes * pages.size
-  claim every lane in 0..lanes {
-    separated.chunk(lane, pages.size) == encoder.page_of(pages, lane)
-  }
+  claim every lane in 0..lanes { separated.chunk(lane, pages.size) == page_of(pages, lane) }
 
   for column, words in pages {
     invariant every lane in 0..lanes {
