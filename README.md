@@ -57,9 +57,11 @@ Proved:
   unchanged, and encoding never stops the program.
 - Every pixel gets the reading that src/exposure.stet defines from the crystal's tables, its own
   page and that page's random stream.
-- A page is judged recovered only if it was called good and equals what was written, and any other
-  outcome adds one to the failures. Feeding each page to that judgment, and adding up the threads'
-  counts, are only tested.
+- A level's counts are exactly those of its pages, as src/experiment.stet defines them one at a
+  time. Every page that decodes to anything but what was written is a failure, and the level ends
+  on the very page that reaches `--pages` or `--failures`.
+- Only one set of counts fits that definition, which has no threads in it. That Stet's parallel
+  loops give a plain loop's results is taken on trust.
 - Given the candidates' bounds, the one that's chosen has an upper bound within the target, no
   leaner one does, and one is chosen whenever any qualifies. The bounds themselves are only tested.
 - The two steps that differ with and without AVX-512, a rotation in the decoder and a lookup in the

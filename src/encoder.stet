@@ -10,6 +10,10 @@ pub simd fn encode(code: Code, edit pages: [Words]) {
   require pages.size == code.words
   claim every lane in 0..lanes { code.is_codeword(page_of(pages, lane)) }
   claim pages[code.parity_words()..] == (old pages)[code.parity_words()..]
+  claim every lane in 0..lanes {
+    page_of(pages, lane) == encoded(code, page_of(old pages, lane)[code.parity_words()..])
+  }
+
   claim never panics
 
   simd512.enable()
@@ -45,6 +49,39 @@ pub simd fn encode(code: Code, edit pages: [Words]) {
   prove every lane in 0..lanes { code.is_codeword(page_of(pages, lane)) } by {
     carrying_finishes(code, page_of(blank, lane), page_of(draft, lane), page_of(pages, lane))
   }
+
+  prove every lane in 0..lanes {
+    page_of(pages, lane) == encoded(code, page_of(old pages, lane)[count..])
+  } by {
+    prove page_of(old pages, lane)[count..] == page_of(blank, lane)[count..]
+    finished_is_encoded(code, page_of(blank, lane), page_of(draft, lane), page_of(pages, lane))
+  }
+}
+
+// The page that holds this data.
+pub spec fn encoded(code: Code, data: [u64]) -> List<u64> {
+  opaque
+
+  claim result.size == code.parity_words() + data.size
+
+  parity = range_list(0, code.parity_words())
+  blank = parity.map(_ => u64(0)) + data
+  parity.map(word => parity_word(code, blank, word)) + data
+}
+
+// `blank` holds the page's data, and no parity.
+spec fn parity_word(code: Code, blank: [u64], word: Int) -> u64 {
+  opaque
+
+  first = sum_of_layers(code, blank, code.layers.size)
+  if word == 0 { return first }
+  sum_of_layers(code, blank, word)
+    ^ (first.rotate_right(1) ^ if word > code.layers.size / 2 { first } else { 0 })
+}
+
+spec fn sum_of_layers(code: Code, page: [u64], count: Int) -> u64 {
+  layer = code.layers.get(count - 1) else return 0
+  sum_of_layers(code, page, count - 1) ^ sum_of(layer, page)
 }
 
 // What the first word of parity adds to a later one.

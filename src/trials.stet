@@ -2,12 +2,16 @@
 //
 // Each page has its own random numbers, which depend only on the seed and the page's number, and
 // pages are counted in order of their numbers. So it can't matter which thread tried which.
+part proofs/trials
+
 import parallel
 import ./code { Code, word_bits }
 import ./crystal { Crystal }
 import ./decoder { Decoder }
 import ./detector { Band, Detector }
 import ./encoder
+import ./experiment { Experiment, distance }
+import ./stream { Stream }
 import ./streams { Streams, Words, lanes, page_of }
 
 pub type Count = Int where it >= 1, "has to be at least 1"
@@ -28,13 +32,17 @@ const min_round_batches = 16
 const max_round_pages = 1024 * max_batch_pages
 
 pub fn measure(code: Code, crystal: Crystal, effort: Effort, seed: u64) -> Tally {
+  spec experiment = Experiment { code, crystal, iterations: effort.iterations, seed }
   claim 1 <= result.pages <= effort.pages and result.failures <= effort.failures
   claim result.pages == effort.pages or result.failures == effort.failures
+  claim experiment.is_measured(effort, 0, result)
 
   detector = Detector.new(crystal)
   var tally = Tally {}
+  proof no_pages_are_counted(experiment, 0)
   while tally.pages < effort.pages {
     invariant tally.pages <= effort.pages and tally.failures < effort.failures
+    invariant experiment.is_counted(0, tally)
 
     first = tally.pages
     round = min(round_pages(tally, effort), effort.pages - first)
@@ -45,15 +53,21 @@ pub fn measure(code: Code, crystal: Crystal, effort: Effort, seed: u64) -> Tally
     })
 
     for at, batch in batches {
-      invariant tally.pages <= first + min(at * size, round) and tally.failures < effort.failures
+      invariant tally.pages == first + min(at * size, round) and tally.failures < effort.failures
+      invariant experiment.is_counted(0, tally)
 
+      prove at * size < round and experiment.is_counted(first + at * size, batch)
       failures = effort.failures - tally.failures
       if batch.failures >= failures {
         // The last failure is in this batch, so it's tried again to stop on that very page.
         rest = Effort { ..effort, pages: effort.pages - tally.pages, failures }
-        return tally.plus(try_pages(code, detector, rest, seed, tally.pages))
+        last = try_pages(code, detector, rest, seed, tally.pages)
+        proof counts_add_up(experiment, 0, tally, last)
+        return tally.plus(last)
       }
 
+      prove batch.pages == min(size, round - at * size)
+      proof counts_add_up(experiment, 0, tally, batch)
       tally = tally.plus(batch)
     }
   }
@@ -71,36 +85,82 @@ fn round_pages(tally: Tally, effort: Effort) -> Count {
 
 // Tries the pages from number `first` on, in order, until it reaches either of the effort's limits.
 fn try_pages(code: Code, detector: Detector, effort: Effort, seed: u64, first: Int) -> Tally {
-  claim 1 <= result.pages <= effort.pages and result.failures <= effort.failures
-  claim result.pages == effort.pages or result.failures == effort.failures
+  spec experiment = Experiment {
+    code,
+    crystal: detector.crystal,
+    iterations: effort.iterations,
+    seed,
+  }
+
+  claim experiment.is_measured(effort, first, result)
 
   var decoder = Decoder.new(code), band = Band.new(), tally = Tally {}
   var pages = List.filled(code.words, [u64(0); lanes])
   var soft = List.filled(lanes * code.words, [i8(0); word_bits])
   var all_written = List.filled(lanes * code.words, u64(0))
   var decoded = List.filled(code.words, u64(0))
-  parity = code.parity_words()
+  proof no_pages_are_counted(experiment, first)
   loop {
-    var streams = Streams.new(seed, first + tally.pages)
-    streams.fill(edit pages[parity..])
-    encoder.encode(code, edit pages)
-    detector.read(pages, streams, edit band, edit soft)
+    invariant decoder.is_for(code) and experiment.is_counted(first, tally)
+    invariant tally.pages < effort.pages and tally.failures < effort.failures
+
+    start = first + tally.pages
+    noise = write_pages(code, seed, start, edit pages, proof_only(experiment))
+    detector.read(pages, noise, edit band, edit soft)
     separate(pages, edit all_written)
     for lane in 0..lanes {
-      written = all_written.chunk(lane, code.words)
-      edit totals = soft.chunk(lane, code.words)
-      is_good = decoder.decode(code, edit totals, effort.iterations, written, edit decoded)
-      outcome = judge(written, decoded, is_good)
-      wrong_bits = if outcome is :recovered {
-        0
-      } else {
-        differing_bits(written[parity..], decoded[parity..])
+      invariant decoder.is_for(code) and experiment.is_counted(first, tally)
+      invariant tally.pages < effort.pages and tally.failures < effort.failures
+      invariant first + tally.pages == start + lane
+      invariant every later in lane..lanes {
+        soft.chunk(later, code.words) == experiment.exposure(start + later).readings()
       }
 
-      tally.add(Trial { outcome, wrong_bits })
+      written = all_written.chunk(lane, code.words)
+      prove written == experiment.written(start + lane) and code.is_codeword(written)
+      edit totals = soft.chunk(lane, code.words)
+      prove totals == experiment.exposure(start + lane).readings()
+      is_good = decoder.decode(code, edit totals, effort.iterations, written, edit decoded)
+      prove decoded == experiment.decoded(start + lane) by {
+        unfold experiment.decoded(start + lane)
+      }
+
+      trial = Trial.of(written, decoded, is_good, code.parity_words())
+      proof one_page_is_counted(experiment, start + lane, trial)
+      proof counts_add_up(experiment, first, tally, trial.tally())
+      tally = tally.plus(trial.tally())
       if tally.pages == effort.pages or tally.failures == effort.failures { return tally }
     }
   }
+}
+
+// Makes the pages from number `first` on, and returns what's left of their streams.
+inline fn write_pages(
+  code: Code,
+  seed: u64,
+  first: Int,
+  edit pages: [Words],
+  experiment: ProofOnly<Experiment>,
+) -> Streams {
+  require pages.size == code.words
+  proved require identical(experiment.code, code), experiment.seed == seed
+  claim every lane in 0..lanes {
+    page_of(pages, lane) == experiment.written(first + lane)
+      and code.is_codeword(page_of(pages, lane))
+      and result.lane(lane) == experiment.exposure(first + lane).noise
+  }
+
+  var streams = Streams.new(seed, first)
+  streams.fill(edit pages[code.parity_words()..])
+  prove every lane in 0..lanes {
+    encoder.encoded(code, page_of(pages, lane)[code.parity_words()..])
+      == experiment.written(first + lane)
+  } by {
+    data_is_written(experiment, first + lane, page_of(pages, lane)[code.parity_words()..])
+  }
+
+  encoder.encode(code, edit pages)
+  streams
 }
 
 // Copies the pages out of their lanes, and puts them one after another.
@@ -117,6 +177,16 @@ fn separate(pages: [Words], edit separated: [u64]) {
   }
 }
 
+inline fn Trial.of(written: [u64], decoded: [u64], is_good: Bool, parity: Size) -> Trial {
+  require parity <= written.size, decoded.size == written.size
+  claim result.outcome == judge(written, decoded, is_good)
+  claim result.wrong_bits == distance(written[parity..], decoded[parity..])
+
+  outcome = judge(written, decoded, is_good)
+  if outcome is :recovered { return Trial { outcome, wrong_bits: 0 } }
+  Trial { outcome, wrong_bits: differing_bits(written[parity..], decoded[parity..]) }
+}
+
 fn judge(written: [u64], decoded: [u64], is_good: Bool) -> Outcome {
   claim (result is :recovered) == (is_good and decoded == written)
   claim (result is :wrong_codeword) == (is_good and decoded != written)
@@ -126,28 +196,35 @@ fn judge(written: [u64], decoded: [u64], is_good: Bool) -> Outcome {
 
 fn differing_bits(a: [u64], b: [u64]) -> Size {
   require a.size == b.size
+  claim result == distance(a, b)
 
   var bits = 0
-  for at, word in a { bits += (word ^ b[at]).count_ones() }
+  for at, word in a {
+    invariant bits == distance(a[..at], b[..at])
+
+    bits += (word ^ b[at]).count_ones()
+  }
+
   bits
 }
 
 // The share of the pages that failed.
 pub fn Tally.rate(self) -> F64 { F64(@failures) / F64(@pages) }
 
-fn Tally.add(edit self, trial: Trial) {
-  claim @pages == old @pages + 1
-  claim @failures == old @failures + if trial.outcome is :recovered { 0 } else { 1 }
+fn Trial.tally(self) -> Tally {
+  claim result.pages == 1 and result.failures == if @outcome is :recovered { 0 } else { 1 }
 
-  self = Tally {
-    pages: @pages + 1,
-    failures: @failures + Int(trial.outcome is not :recovered),
-    wrong_codewords: @wrong_codewords + Int(trial.outcome is :wrong_codeword),
-    wrong_bits: @wrong_bits + trial.wrong_bits,
+  Tally {
+    pages: 1,
+    failures: Int(@outcome is not :recovered),
+    wrong_codewords: Int(@outcome is :wrong_codeword),
+    wrong_bits: @wrong_bits,
   }
 }
 
 fn Tally.plus(self, later: Tally) -> Tally {
+  claim result.is_sum_of(self, later)
+
   Tally {
     pages: @pages + later.pages,
     failures: @failures + later.failures,
