@@ -30,6 +30,7 @@
   rates or levels are in the run.
 - A page that the decoder gives up on is a failure, even if only its parity bits are still wrong.
 - The bit error rate counts only bits of data, so it can be blank beside a failed page.
+- If the crystal misreads too few bits for its tables to resolve, the report says "under 7.45e-09".
 - Each code's report names only the first floor, from the noisy end.
 - Bounds are printed to three digits, rounded to the nearest. Verdicts use the unrounded ones.
 - `--threads` can only lower the number of threads, from one for each core.

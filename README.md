@@ -64,6 +64,8 @@ Proved:
   loops give a plain loop's results is taken on trust.
 - Given the candidates' bounds, the one that's chosen has an upper bound within the target, no
   leaner one does, and one is chosen whenever any qualifies. The bounds themselves are only tested.
+- Every rate or bound that the report formats is above zero. A level with no failures, and a floor
+  that wasn't seen, each get an upper bound. Turning the number into digits is only tested.
 - The two steps that differ with and without AVX-512, a rotation in the decoder and a lookup in the
   detector, give the same answers either way.
 

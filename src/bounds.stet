@@ -11,6 +11,11 @@ pub const usual_risk: Risk = 0.05
 pub data Bounds { low: F64, high: F64 }
 
 pub fn of(tally: Tally, risk: Risk) -> Bounds {
+  // However many pages came back right, failure is never ruled out.
+  claim 0.0 < result.high <= 1.0 and result.low >= 0.0
+  claim if tally.failures == 0 { result.low == 0.0 }
+  claim if tally.pages > 0 { result.high >= F64(tally.failures) / F64(tally.pages) }
+
   Bounds {
     low: 1.0 - upper_bound(tally.pages - tally.failures, tally.pages, risk / 2.0),
     high: upper_bound(tally.failures, tally.pages, risk / 2.0),
@@ -25,12 +30,20 @@ pub fn clean_pages_needed(rate: F64, risk: Risk) -> F64 {
 
 // Finds the rate at which so few events in n tries have a chance of only `tail`.
 fn upper_bound(events: Int, n: Int, tail: F64) -> F64 {
+  require 0 <= events <= n
+  claim 0.0 < result <= 1.0
+  claim if events == n { result == 1.0 }
+  claim if n > 0 { result >= F64(events) / F64(n) }
+
   if events == n { return 1.0 }
 
   ln_ways = ln_choose(n, events)
   var low = F64(events) / F64(n), high = 1.0
   for _ in 0..100 {
+    invariant 0.0 <= low <= 1.0 and 0.0 < high <= 1.0 and F64(events) / F64(n) <= low <= high
+
     middle = (low + high) / 2.0
+    if not low < middle < high { break }  // No float is left between them.
     if chance_of_at_most(events, n, middle, ln_ways) > tail { low = middle } else { high = middle }
   }
 

@@ -31,6 +31,10 @@ const levels_per_amplitude = 24.0
 pub const neighbor_counts = 5
 const scenes = 2 * neighbor_counts
 
+// Each level's chance is rounded to a whole number of draws, so a smaller raw error rate than this
+// can round away to nothing.
+pub const least_error_rate = F64(levels) / F64(alias.total_weight)
+
 pub type Crystal {
   pub readonly slots: [u32; scenes * levels],  // an alias table for each scene
   pub readonly soft_of_level: [i8; levels],

@@ -7,7 +7,7 @@ import ./bounds { Bounds, usual_risk }
 import ./crystal { Snr }
 import ./trials { Tally }
 
-pub data Point { snr: Snr, tally: Tally }
+pub data Point { snr: Snr, tally: Tally } where tally.pages > 0
 
 // From the noisiest level to the cleanest.
 pub type Curve = List<Point>
@@ -25,6 +25,12 @@ pub type Finding =
 pub fn find(curve: Curve) -> Finding {
   // A floor is only reported where pages were seen to fail.
   claim if result is :seen(floor) { floor.end.tally.failures > 0 }
+
+  // Otherwise it gets the cleanest level's upper bound, which is never zero.
+  spec cleanest = curve[curve.size - 1]
+  claim if result is :unseen(snr, at_most) {
+    snr == cleanest.snr and at_most == bounds.of(cleanest.tally, usual_risk).high and at_most > 0.0
+  }
 
   limits = curve.map(point => bounds.of(point.tally, usual_risk))
   var earlier_fall = 0.0

@@ -5,6 +5,7 @@ import cli
 import cores
 import io
 import parallel
+import printf
 import system
 import ./builder
 import ./choice { Candidate }
@@ -12,6 +13,9 @@ import ./code { Code }
 import ./options { Options, Unusable }
 import ./report
 import ./sweep
+
+// No rate is written in a way that could give zero.
+claim never uses printf.format_double except [report.scientific]
 
 fn build_candidates(options: Options) -> List<Code> {
   parallel.map(options.shapes(), shape => {

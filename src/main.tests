@@ -78,6 +78,18 @@ test "codes that never failed aren't recommended on too few pages" with scenario
   })
 }
 
+test "a crystal that's too clean to misread a bit gets a bound, and not a rate of zero"
+    with scenarios {
+  (snr, rate) =
+    each((18, "4.64e-07"), (20, "under 7.45e-09"), (22, "under 7.45e-09"), (30, "under 7.45e-09"))
+  with_tool(() => {
+    stdout = run_command("--page-bits 512 --rate 1/2 --pages 1 --from 12 --snr {snr}").stdout
+    expect stdout.lines()[0]
+      == "Crystal: {snr}.00 dB with blur 0.05, so {rate} of its bits are misread"
+    expect not stdout.contains("0.00e")
+  })
+}
+
 test "options that can't work are refused" with scenarios {
   (arguments, message) = each(
     ("--rate 0.5", "has to be a fraction between 0 and 1"),

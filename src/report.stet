@@ -5,7 +5,7 @@ import ./bounds { Bounds, usual_risk }
 import ./builder { Shape }
 import ./choice { Candidate, Verdict }
 import ./code { Code, word_bits }
-import ./crystal { Crystal }
+import ./crystal { Crystal, least_error_rate }
 import ./cycles
 import ./floor { Curve, Finding, Point }
 import ./options { Options }
@@ -19,8 +19,14 @@ pub fn no_code_found(shape: Shape) -> Text {
 
 pub fn introduction(options: Options) -> Text {
   raw = Crystal.new(options.snr, options.blur).raw_error_rate
+  misread = if raw > least_error_rate / 2.0 {
+    scientific(raw)
+  } else {
+    "under {scientific(least_error_rate)}"
+  }
+
   """
-    Crystal: {options.snr} dB with blur {options.blur}, so {scientific(raw)} of its bits are misread
+    Crystal: {options.snr} dB with blur {options.blur}, so {misread} of its bits are misread
     Codes: {options.page_bits.with_commas()} bits, weight {options.weight}, seed {options.seed}
     Decoder: layered min-sum, up to {options.iterations.with_noun("iteration", "iterations")}
     "Silent" failures are wrong codewords that the decoder called good.
@@ -60,6 +66,12 @@ pub fn curve_table(code: Code, curve: Curve) -> Text {
 }
 
 fn point_row(code: Code, point: Point) -> List<Text> {
+  // A level with no failures gets an upper bound, and no estimate.
+  claim result.size == 7
+  claim if point.tally.failures == 0 {
+    result[4] == "-" and result[5] == "under {scientific(bounds.of(point.tally, usual_risk).high)}"
+  }
+
   tally = point.tally
   [
     "{point.snr}",
@@ -73,6 +85,9 @@ fn point_row(code: Code, point: Point) -> List<Text> {
 }
 
 fn finding_text(finding: Finding) -> Text {
+  proved require if finding is :unseen(_, at_most) { at_most > 0.0 }
+  claim if finding is :unseen(_, at_most) { result.ends_with("under {scientific(at_most)}.") }
+
   match finding {
     :unseen(snr, at_most) =>
       "No floor was shown. At {snr} dB, any floor is under {scientific(at_most)}."
@@ -129,15 +144,24 @@ fn advice_for(options: Options, tally: Tally, candidate_count: Count) -> Text {
 
 // What was never observed has no estimate. Printing 0 would claim too much.
 fn estimate(count: Int, out_of: F64) -> Text {
+  proved require count >= 0, 0.5 <= out_of <= 1e40
+
   if count == 0 { "-" } else { scientific(F64(count) / out_of) }
 }
 
 fn bounds_text(limits: Bounds) -> Text {
+  proved require limits.low >= 0.0, limits.high > 0.0
+
   if limits.low == 0.0 { return "under {scientific(limits.high)}" }
   "{scientific(limits.low)} to {scientific(limits.high)}"
 }
 
-fn scientific(number: F64) -> Text { printf.format_double(number, 'e', 2) }
+// Every rate and bound is written by this, so none is ever reported as zero.
+fn scientific(number: F64) -> Text {
+  proved require number > 0.0
+
+  printf.format_double(number, 'e', 2)
+}
 
 fn indented_table(rows: [List<Text>]) -> Text {
   table_text = unicode.format_table(rows, rows[0].map(_ => Align.right))

@@ -33,3 +33,16 @@ test "a floor is reported with its bounds and both slopes" {
     "  0.8 decades per dB, after falling by 3.0 or more.",
   ]
 }
+
+fn is_shown_above_zero(number: F64) -> Bool { scientific(number)[0] is '1'..='9' }
+
+type AboveZero = F64 where 0.0 < it <= 1.0
+
+test "a rate that's above zero is never rounded to it" (rate: AboveZero) {
+  expect is_shown_above_zero(rate)
+}
+
+test "and nor is the least float, or the bound after the most pages" {
+  expect is_shown_above_zero(F64.from_bits(1))
+  expect bounds_text(bounds.of(Tally { pages: Int.max_value() }, usual_risk)) == "under 4.00e-19"
+}

@@ -24,7 +24,7 @@ data Trial { outcome: Outcome, wrong_bits: Size }
 
 // `failures` includes `wrong_codewords`, and `wrong_bits` counts only bits of data.
 pub data Tally { pages: Int = 0, failures: Int = 0, wrong_codewords: Int = 0, wrong_bits: Int = 0 }
-  where 0 <= wrong_codewords <= failures <= pages
+  where 0 <= wrong_codewords <= failures <= pages, wrong_bits >= 0
 
 // A batch is what one thread tries at a time. A full one dwarfs the cost of setting up its memory.
 const max_batch_pages = 32 * lanes
