@@ -62,8 +62,10 @@ Proved:
   on the very page that reaches `--pages` or `--failures`.
 - Only one set of counts fits that definition, which has no threads in it. That Stet's parallel
   loops give a plain loop's results is taken on trust.
-- Given the candidates' bounds, the one that's chosen has an upper bound within the target, no
-  leaner one does, and one is chosen whenever any qualifies. The bounds themselves are only tested.
+- A full report ends with a recommendation that's drawn from every code's counts at the crystal's
+  own level. The code that it names has an upper bound within the target, no leaner one does, and
+  one is named whenever any qualifies. Its share of failed pages is within the target too. That the
+  bounds have their stated confidence is only tested.
 - Every rate or bound that the report formats is above zero. A level with no failures, and a floor
   that wasn't seen, each get an upper bound. Turning the number into digits is only tested.
 - The two steps that differ with and without AVX-512, a rotation in the decoder and a lookup in the

@@ -13,6 +13,7 @@ pub data Bounds { low: F64, high: F64 }
 pub fn of(tally: Tally, risk: Risk) -> Bounds {
   // However many pages came back right, failure is never ruled out.
   claim 0.0 < result.high <= 1.0 and result.low >= 0.0
+  claim if tally.failures == tally.pages { result.high == 1.0 }
   claim if tally.failures == 0 { result.low == 0.0 }
   claim if tally.pages > 0 { result.high >= F64(tally.failures) / F64(tally.pages) }
 

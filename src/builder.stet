@@ -14,6 +14,10 @@ const attempts = 20
 
 // Returns none if every attempt ended with a cycle of length four.
 pub fn build(shape: Shape, seed: u64) -> Code? {
+  claim if result is some(code) {
+    code.words == shape.words and code.parity_words() == shape.layers
+  }
+
   var rng = random.stream(seed, shape.layers)
   for _ in 0..attempts {
     layers = propose(shape, edit rng) else continue

@@ -15,6 +15,12 @@ pub type Verdict = meets | misses | undecided
 pub fn risk_for_each(candidates: Count) -> Risk { usual_risk / F64(candidates) }
 
 pub fn weigh(candidates: [Candidate]) -> List<Evidence> {
+  claim result.size == candidates.size
+  claim every at, each in candidates {
+    result[at].parity_words == each.parity_words
+      and identical(result[at].bounds, bounds.of(each.tally, usual_risk / F64(candidates.size)))
+  }
+
   candidates.map(each => Evidence {
     parity_words: each.parity_words,
     bounds: bounds.of(each.tally, risk_for_each(candidates.size)),
@@ -22,6 +28,9 @@ pub fn weigh(candidates: [Candidate]) -> List<Evidence> {
 }
 
 pub fn verdict(limits: Bounds, target: Target) -> Verdict {
+  claim (result is :meets) == (limits.high <= target)
+  claim if result is :misses { limits.low > target }
+
   if limits.high <= target { :meets } else if limits.low > target { :misses } else { :undecided }
 }
 
@@ -46,4 +55,33 @@ pub fn leanest(candidates: [Evidence], target: Target) -> Int? {
   }
 
   best
+}
+
+// Returns the words of parity in the code to recommend.
+pub fn recommended(candidates: [Candidate], target: Target) -> Size? {
+  spec risk = usual_risk / F64(candidates.size)
+  claim if result is some(parity_words) {
+    any each in candidates {
+      each.parity_words == parity_words and bounds.of(each.tally, risk).high <= target
+    }
+  }
+
+  claim every each in candidates {
+    if bounds.of(each.tally, risk).high <= target {
+      result is some(parity_words) and parity_words <= each.parity_words
+    }
+  }
+
+  // Whatever the bounds are, it's never a code that wasn't tried, or that was seen to fail too
+  // often.
+  claim if result is some(parity_words) {
+    any each in candidates {
+      each.parity_words == parity_words
+        and each.tally.pages > 0
+        and F64(each.tally.failures) / F64(each.tally.pages) <= target
+    }
+  }
+
+  evidence = weigh(candidates)
+  leanest(evidence, target).map(at => evidence[at].parity_words)
 }

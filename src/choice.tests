@@ -25,3 +25,12 @@ test "more candidates need more evidence" {
   expect leanest(weigh([clean]), 1e-4) == 0
   expect leanest(weigh([clean; 5]), 1e-4) is none
 }
+
+test "a code is recommended by its parity, even in a tie, and never without a page tried" {
+  clean = Tally { pages: 100_000 }
+  tied = [9, 6, 12, 6].map(parity_words => Candidate { parity_words, tally: clean })
+  untried = Candidate { parity_words: 3, tally: Tally {} }
+  expect recommended(tied + [untried], 1e-4) == 6
+  expect recommended([untried], 0.999) is none
+  expect recommended([], 0.999) is none
+}

@@ -9,21 +9,69 @@ import printf
 import system
 import ./builder
 import ./choice { Candidate }
-import ./code { Code }
+import ./code { Code, word_bits }
+import ./crystal { Crystal, Snr }
+import ./experiment { Experiment }
 import ./options { Options, Unusable }
 import ./report
 import ./sweep
+import ./trials { Effort, Tally }
 
 // No rate is written in a way that could give zero.
 claim never uses printf.format_double except [report.scientific]
 
 fn build_candidates(options: Options) -> List<Code> {
+  claim if succeeds {
+    result.size == options.shapes().size and every at, code in result {
+      code.words * word_bits == options.page_bits
+        and code.parity_words() == options.shapes()[at].layers
+    }
+  }
+
   parallel.map(options.shapes(), shape => {
     builder.build(shape, options.seed) else fail Unusable { message: report.no_code_found(shape) }
   })
 }
 
+// Whether these are the counts that the options call for, for this code at this level.
+spec fn is_tally_of(options: Options, code: Code, snr: Snr, tally: Tally) -> Bool {
+  effort = Effort {
+    pages: options.pages,
+    failures: options.failures,
+    iterations: options.iterations,
+  }
+
+  Experiment {
+    code,
+    crystal: Crystal.new(snr, options.blur),
+    iterations: options.iterations,
+    seed: sweep.seed_for(code, snr, options.seed),
+  }.is_measured(effort, 0, tally)
+}
+
 fn run(options: Options) {
+  // Each code's table has that code's own counts.
+  claim before report.curve_table(code, curve) {
+    every point in curve { is_tally_of(options, code, point.snr, point.tally) }
+  }
+
+  // The conclusion is drawn from every code's counts at the crystal's own level.
+  claim before report.conclusion(given, candidates) {
+    identical(given, options)
+      and last build_candidates returned codes
+      and candidates.size == codes.size
+      and every at, code in codes {
+        candidates[at].parity_words == code.parity_words()
+          and is_tally_of(options, code, options.snr, candidates[at].tally)
+      }
+  }
+
+  claim if succeeds {
+    last report.conclusion returned conclusion
+      and io.printed() is some(out)
+      and out.ends_with(conclusion)
+  }
+
   if options.threads is some(count) { cores.at_most(count) }
   codes = build_candidates(options)
   levels = options.levels()
@@ -31,7 +79,12 @@ fn run(options: Options) {
   // A long run shows each code's results as soon as they're known.
   io.write_stdout(report.introduction(options))
   var candidates = List<Candidate>()
-  for code in codes {
+  for at, code in codes {
+    invariant candidates.size == at and every done, each in candidates {
+      each.parity_words == codes[done].parity_words()
+        and is_tally_of(options, codes[done], options.snr, each.tally)
+    }
+
     io.write_stdout("\n" + report.code_heading(code))
     if options.shifts { io.write_stdout(report.shift_table(code)) }
     curve = sweep.measure(code, levels, options.effort(), options.seed)

@@ -68,6 +68,23 @@ test "the recommendation follows the target" with scenarios {
   })
 }
 
+// Every code fails at 4 dB, and none does at 14.
+test "the verdicts come from the crystal's own level, wherever that is in the sweep"
+    with scenarios {
+  levels = each("--from 4 --to 14 --step 10", "--from 4 --to 4", "--from 14 --to 14")
+  with_tool(() => {
+    study = "--page-bits 1152 --rate 2/3 --rate 7/9 --snr 8.5 --pages 100 --target 0.1"
+    expect run_command("{study} {levels}").stdout.lines().last_items(6) == [
+      "Target: at most 1.00e-01 of pages fail at 8.50 dB",
+      "  rate      joint 95% bounds  target",
+      "   2/3        under 4.29e-02     met",
+      "   7/9  4.33e-01 to 6.63e-01  missed",
+      "",
+      "Recommended: rate 2/3: 768 bits of data and 384 of parity.",
+    ]
+  })
+}
+
 test "codes that never failed aren't recommended on too few pages" with scenarios {
   with_tool(() => {
     expect recommendation("--pages 300")

@@ -55,12 +55,17 @@ const default_rates = [
   Rate { data: 8, total: 9 },
 ]
 
+pub fn Options.words(self) -> Size { @page_bits / word_bits }
+
 pub fn Options.effort(self) -> Effort {
   Effort { pages: @pages, failures: @failures, iterations: @iterations }
 }
 
 // Returns the sweep's levels from the noisiest to the cleanest. The crystal's own is always one.
 pub fn Options.levels(self) -> List<Level> {
+  claim any level in result { level.snr == @snr }
+  claim every level in result { identical(level.crystal, Crystal.new(level.snr, @blur)) }
+
   var snrs: List<Snr> = [@snr]
   for steps in 0..=(@to - @from).units / @step.units { snrs.push_unique(@from + @step * steps) }
   parallel.map(snrs.sorted(), snr => Level { snr, crystal: Crystal.new(snr, @blur) })
@@ -68,6 +73,10 @@ pub fn Options.levels(self) -> List<Level> {
 
 // Returns the candidates' shapes, from the most parity to the least, with no repeats.
 pub fn Options.shapes(self) -> List<Shape> {
+  claim if succeeds {
+    every shape in result { shape.words * word_bits == @page_bits }
+  }
+
   rates = if @rates.is_empty() { default_rates[..] } else { @rates[..] }
   var shapes = List<Shape>()
   for rate in rates { shapes.push_unique(@shape_at(rate)) }
@@ -75,7 +84,7 @@ pub fn Options.shapes(self) -> List<Shape> {
 }
 
 fn Options.shape_at(self, rate: Rate) -> Shape {
-  words = @page_bits / word_bits
+  words = @words()
   layers = rate.parity_words(words)
   needed = max(min_layers, @weight)
   if layers >= words {

@@ -66,8 +66,12 @@ pub fn curve_table(code: Code, curve: Curve) -> Text {
 }
 
 fn point_row(code: Code, point: Point) -> List<Text> {
+  claim result.size == 7 and result[0] == "{point.snr}"
+  claim result[1] == point.tally.pages.with_commas()
+  claim result[2] == point.tally.failures.with_commas()
+  claim result[3] == point.tally.wrong_codewords.with_commas()
+
   // A level with no failures gets an upper bound, and no estimate.
-  claim result.size == 7
   claim if point.tally.failures == 0 {
     result[4] == "-" and result[5] == "under {scientific(bounds.of(point.tally, usual_risk).high)}"
   }
@@ -100,24 +104,48 @@ fn finding_text(finding: Finding) -> Text {
 }
 
 pub fn conclusion(options: Options, candidates: [Candidate]) -> Text {
-  words = options.page_bits / word_bits
-  evidence = choice.weigh(candidates)
+  spec chosen = choice.recommended(candidates, options.target)
+  claim result.contains(recommendation(options.page_bits / word_bits, chosen))
+
+  best = choice.recommended(candidates, options.target)
+  verdict_table(options, candidates)
+    + recommendation(options.words(), best)
+    + doubts(options, candidates, best)
+}
+
+fn verdict_table(options: Options, candidates: [Candidate]) -> Text {
   var rows: List<List<Text>> = [["rate", "joint 95% bounds", "target"]]
-  for each in evidence {
+  for each in choice.weigh(candidates) {
     verdict = verdict_text(choice.verdict(each.bounds, options.target))
-    rows.push(["{rate_of(words, each.parity_words)}", bounds_text(each.bounds), verdict])
+    rows.push(["{rate_of(options.words(), each.parity_words)}", bounds_text(each.bounds), verdict])
   }
 
-  var text = "Target: at most {scientific(options.target)} of pages fail at {options.snr} dB\n"
-  text += indented_table(rows) + "\n"
+  "Target: at most {scientific(options.target)} of pages fail at {options.snr} dB\n"
+    + indented_table(rows)
+    + "\n"
+}
 
-  best = choice.leanest(evidence, options.target).map(at => evidence[at].parity_words)
-  text += match best {
+fn recommendation(words: Size, best: Size?) -> Text {
+  claim if best is some(parity) {
+    result
+      == "Recommended: rate {Rate { data: words - parity, total: words }}: "
+        + "{((words - parity) * 64).with_commas()} bits of data "
+        + "and {(parity * 64).with_commas()} of parity.\n"
+  } else {
+    result.starts_with("No code")
+  }
+
+  match best {
     some(parity_words) => "Recommended: rate {describe(words, parity_words)}.\n"
     none => "No code was shown to meet the target.\n"
   }
+}
 
-  for at, each in evidence {
+// Names the codes that are leaner than the best, and still undecided.
+fn doubts(options: Options, candidates: [Candidate], best: Size?) -> Text {
+  words = options.words()
+  var text = ""
+  for at, each in choice.weigh(candidates) {
     if best is some(parity_words) and each.parity_words >= parity_words { continue }
     if choice.verdict(each.bounds, options.target) is not :undecided { continue }
     advice = advice_for(options, candidates[at].tally, candidates.size)
