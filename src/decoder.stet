@@ -7,7 +7,7 @@ part proofs/decoder, proofs/layer
 
 import masks
 import cpu/simd512
-import ./code { Code, Shift, bit_of, same_bits, sum_of, word_bits }
+import ./code { Code, Shift, bit_of, sum_of, word_bits }
 import ./crystal { SoftWord }
 import ./min_sum {
   Decoding, is_odd, least_but, least_of, magnitude, place_of, reply, saturated, word_of,
@@ -75,8 +75,6 @@ fn edges_of(code: Code, edit turns: [Shift], is_first: ProofOnly<Bool>) -> List<
 
   var edges = List<Edge>()
   for layer, blocks in code.layers {
-    invariant are_edges(code, is_first, edges, layer) and are_turns(code, is_first, layer, turns)
-
     spec earlier = edges
     for at, block in blocks {
       invariant edges.size == earlier.size + at and edges[..earlier.size] == earlier
@@ -98,8 +96,6 @@ fn edges_of(code: Code, edit turns: [Shift], is_first: ProofOnly<Bool>) -> List<
       edges.push(Edge { column: u32(block.column), turn: u8(turn) })
       turns[block.column] = block.shift
     }
-
-    proof starts_are_in_order(code, layer)
   }
 
   edges
@@ -127,12 +123,13 @@ pub fn Decoder.decode(
   // So neither `known` nor an earlier page can change the answer.
   claim page == decoding.answer(max_iterations)
 
-  proof readings_are_the_start(decoding, @messages)
   var iterations = 0
   loop {
     invariant 0 <= iterations <= max_iterations and @is_for(code)
-    invariant has_reached(decoding, iterations, 0, totals, @messages)
     invariant decoding.answer_from(iterations, max_iterations) == decoding.answer(max_iterations)
+
+    // The totals and messages are min-sum's, so each guess is too.
+    invariant has_reached(decoding, iterations, 0, totals, @messages)
 
     is_first = iterations == 0
     proof signs_are_the_guess(self, decoding, iterations, totals)
@@ -240,6 +237,8 @@ inline fn iterate(
   var start: Size = 0
   for layer, degree in degrees {
     invariant start == start_of(code, layer)
+
+    // It keeps in step with the definition, a layer at a time.
     invariant has_reached(decoding, iteration, layer, totals, all_messages)
 
     spec (totals_before, messages_before) = (totals, all_messages)
@@ -342,12 +341,9 @@ inline fn update_short_layer<n>(
       message[k] = with_sign(strength_of(others), sign_of_product(signs[k], rest[k]))
     }
 
-    prove every k in 0..word_bits { message[k] == reply(update.inputs(k), at) } by {
-      unfold reply(update.inputs(k), at)
-    }
+    prove every k in 0..word_bits { message[k] == reply(update.inputs(k), at) }
 
     total = total_of(rest, message)
-    prove update.is_output(at, total, message)
     messages[at] = message
     totals[edges[at].column] = total
   }
@@ -367,7 +363,6 @@ inline fn update_any_layer(
   var least = greatest, second = greatest, signs = [i8(0); word_bits]
   for at, edge in edges {
     invariant every done in 0..at { update.is_input(done, messages[done]) }
-    invariant every later in at..edges.size { identical(messages[later], update.messages[later]) }
     invariant every k in 0..word_bits { are_two_least(update.inputs(k), at, least[k], second[k]) }
     invariant every k in 0..word_bits { (signs[k] < 0) == is_odd(update.inputs(k), at) }
 
@@ -381,8 +376,6 @@ inline fn update_any_layer(
         min(least[k], next),
         min(second[k], max(least[k], next)),
       )
-    } by {
-      two_least_go_on(update.inputs(k), at, least[k], second[k])
     }
 
     for k in 0..word_bits {
@@ -403,7 +396,6 @@ inline fn update_any_layer(
 
   for at, edge in edges {
     invariant if are_apart(edges, totals.size) { update.is_done(0, at, totals, messages) }
-    invariant every later in at..edges.size { update.is_input(later, messages[later]) }
 
     rest = copy messages[at]
     prove update.is_input(at, rest)
@@ -413,12 +405,9 @@ inline fn update_any_layer(
       message[k] = with_sign(if_positive, rest[k])
     }
 
-    prove every k in 0..word_bits { message[k] == reply(update.inputs(k), at) } by {
-      unfold reply(update.inputs(k), at)
-    }
+    prove every k in 0..word_bits { message[k] == reply(update.inputs(k), at) }
 
     total = total_of(rest, message)
-    prove update.is_output(at, total, message)
     totals[edge.column] = total
     messages[at] = message
   }

@@ -64,18 +64,11 @@ pub fn Detector.new(crystal: Crystal) -> Detector {
   var tops = [blank; neighbor_counts], alias_readings = [blank; neighbor_counts]
   var pairs = [u32(0); neighbor_counts * 2 * levels], own_readings = blank
   for index in 0..2 * levels {
-    invariant every count in 0..neighbor_counts {
-      every done in 0..index {
-        has_entry(crystal, count, done, tops[count][done], alias_readings[count][done])
-      }
-    }
-
     (bit, slot) = (index / levels, index % levels)
     own_readings[index] = u8.wrap(crystal.soft_of_level[slot])
     for count in 0..neighbor_counts {
       entry = crystal.slots[(bit * neighbor_counts + count) * levels + slot]
       (top, reading) = (u8(entry >> 24), u8.wrap(crystal.soft_of_level[alias.slot_of(entry)]))
-      prove has_entry(crystal, count, index, top, reading)
       tops[count][index] = top
       alias_readings[count][index] = reading
       pairs[count * 2 * levels + index] = u32(top) | (u32(reading) << 8)
@@ -265,7 +258,6 @@ inline fn store_row(readings: [Words; patches], rows: Size, row: Size, edit soft
     var own = [u64(0); patches]
     for patch in 0..patches { own[patch] = readings[patch][page] }
     bytes = bytes_of(own)
-    prove page * rows + row == place_of(rows, page, row)
     for x in 0..word_bits { soft[page * rows + row][x] = i8.wrap(bytes[x]) }
   }
 }
@@ -309,7 +301,6 @@ inline fn scenes_of(above: Words, words: Words, below: Words) -> Scenes {
     }
 
     scenes[at] = by_patch(scenes[at])
-    prove every patch in 0..patches { is_mask(above, words, below, at, patch, scenes[at][patch]) }
   }
 
   scenes
@@ -320,8 +311,6 @@ inline fn crowding_of(above: u64, word: u64, below: u64) -> [u64; 4] {
     every at in 0..4 {
       bit_of(result[at], x) == (lit_around(above, word, below, x) > at)
     }
-  } by {
-    masks_count_neighbors(above, word, below, x)
   }
 
   (left, right) = (word <<% 1, word >> 1)
@@ -342,9 +331,6 @@ inline fn by_patch(by_page: Words) -> [u64; patches] {
       bit_of(result[patch], k)
         == bit_of(by_page[k / patch_width], patch * patch_width + k % patch_width)
     }
-  } by {
-    bit_of_byte(result[patch], k)
-    bit_of_byte(by_page[k / patch_width], patch * patch_width + k % patch_width)
   }
 
   bytes = bytes_of(by_page)
@@ -488,8 +474,6 @@ spec fn lit_neighbors(crowding: [u64; 4], k: Shift) -> Int {
 inline fn ends_of(draws: Draws) -> (Patch, Patch) {
   claim every k in 0..patch_pixels {
     result.0[k] == u8.wrap(draw_of(draws, k)) and result.1[k] == draw_of(draws, k) >> 24
-  } by {
-    ends_of_halves(draws[k % patch_width / 2][k / patch_width], k % 2)
   }
 
   early = with_ends_inside(bytes_of(draws[0]), bytes_of(draws[1]))
@@ -563,7 +547,6 @@ inline fn Detector.settle(
     x = patch % patches * patch_width + at % patch_width
     spec before = soft
     soft[at / patch_width * rows + top + patch / patches][x] = reading
-    prove x == x_of(base + patch, at) and (base + patch) / patches == top + patch / patches
     proof scan.pixel_is_stored(before, soft, base + patch, at)
 
     // This moves on without a branch, since it's hard to predict which patches have a second tie.
@@ -590,7 +573,6 @@ inline fn Detector.read_pixel(self, band: Band, patch: BandPatch, draws: Draws, 
   }
 
   draw = u32.wrap(draws[at % patch_width / 2][at / patch_width] >> (at % 2 * 32))
-  prove draw == draw_of(draws, at)
   entry = @crystal.slots[scene * levels + alias.slot_of(draw)]
   @crystal.soft_of_level[alias.outcome(draw, entry)]
 }

@@ -24,6 +24,7 @@ pub simd fn encode(code: Code, edit pages: [Words]) {
   for word in 0..count { pages[word] = [0; lanes] }
   spec blank = pages
   for word in 1..count {
+    // Each word so far is the sum of the data in the layers above it.
     invariant is_drafted(code, blank, pages, word)
 
     proof next_word_is_drafted(code, blank, pages, word)

@@ -68,13 +68,6 @@ inline fn splitmix(start: u64, steps: u64) -> u64 {
 pub inline fn Streams.next(edit self) -> Words {
   claim every k in 0..lanes {
     result[k] == (old self).lane(k).first() and @lane(k) == (old self).lane(k).rest()
-  } by {
-    step_is_usual(
-      (old self).b[k],
-      (old self).next_b[k],
-      (old self).next_a[k],
-      (old self).next_mix[k],
-    )
   }
 
   var numbers = [u64(0); lanes]
@@ -103,9 +96,6 @@ pub simd fn Streams.fill(edit self, edit words: [Words]) {
   var streams = copy self
   for at in 0..words.size {
     invariant streams.are_after(self, at)
-    invariant every done in 0..at {
-      every k in 0..lanes { words[done][k] == @lane(k).number(done) }
-    }
 
     words[at] = streams.next()
   }
@@ -120,12 +110,4 @@ pub spec fn Streams.are_after(self, start: Streams, count: Int) -> Bool {
 proof fn state_is_kept(a: u64, b: u64, c: u64, d: u64) {
   claim usual_state(b, a ^ b ^ c, a ^ b ^ d, a ^ b ^ c ^ (b ^ d).rotate_left(45))
     == Stream { a, b, c, d }
-}
-
-proof fn step_is_usual(b: u64, next_b: u64, next_a: u64, next_mix: u64) {
-  spec state = usual_state(b, next_b, next_a, next_mix)
-  spec later_b = b ^ (b <<% 17) ^ next_a
-  claim state.b == b
-  claim state.rest()
-    == usual_state(next_b, later_b, next_a ^ next_mix, next_mix.rotate_left(45) ^ later_b)
 }

@@ -39,9 +39,10 @@ pub fn measure(code: Code, crystal: Crystal, effort: Effort, seed: u64) -> Tally
 
   detector = Detector.new(crystal)
   var tally = Tally {}
-  proof no_pages_are_counted(experiment, 0)
   while tally.pages < effort.pages {
     invariant tally.pages <= effort.pages and tally.failures < effort.failures
+
+    // Whatever the rounds' sizes, no page so far was skipped or counted twice.
     invariant experiment.is_counted(0, tally)
 
     first = tally.pages
@@ -54,7 +55,6 @@ pub fn measure(code: Code, crystal: Crystal, effort: Effort, seed: u64) -> Tally
 
     for at, batch in batches {
       invariant tally.pages == first + min(at * size, round) and tally.failures < effort.failures
-      invariant experiment.is_counted(0, tally)
 
       prove at * size < round and experiment.is_counted(first + at * size, batch)
       failures = effort.failures - tally.failures
@@ -66,7 +66,6 @@ pub fn measure(code: Code, crystal: Crystal, effort: Effort, seed: u64) -> Tally
         return tally.plus(last)
       }
 
-      prove batch.pages == min(size, round - at * size)
       proof counts_add_up(experiment, 0, tally, batch)
       tally = tally.plus(batch)
     }
@@ -101,6 +100,7 @@ fn try_pages(code: Code, detector: Detector, effort: Effort, seed: u64, first: I
   var decoded = List.filled(code.words, u64(0))
   proof no_pages_are_counted(experiment, first)
   loop {
+    // The pages so far are counted, and neither limit has been reached.
     invariant decoder.is_for(code) and experiment.is_counted(first, tally)
     invariant tally.pages < effort.pages and tally.failures < effort.failures
 
@@ -119,14 +119,10 @@ fn try_pages(code: Code, detector: Detector, effort: Effort, seed: u64, first: I
       written = all_written.chunk(lane, code.words)
       prove written == experiment.written(start + lane) and code.is_codeword(written)
       edit totals = soft.chunk(lane, code.words)
-      prove totals == experiment.exposure(start + lane).readings()
       is_good = decoder.decode(code, edit totals, effort.iterations, written, edit decoded)
-      prove decoded == experiment.decoded(start + lane) by {
-        unfold experiment.decoded(start + lane)
-      }
+      prove decoded == experiment.decoded(start + lane)
 
       trial = Trial.of(written, decoded, is_good, code.parity_words())
-      proof one_page_is_counted(experiment, start + lane, trial)
       proof counts_add_up(experiment, first, tally, trial.tally())
       tally = tally.plus(trial.tally())
       if tally.pages == effort.pages or tally.failures == effort.failures { return tally }
@@ -199,11 +195,7 @@ fn differing_bits(a: [u64], b: [u64]) -> Size {
   claim result == distance(a, b)
 
   var bits = 0
-  for at, word in a {
-    invariant bits == distance(a[..at], b[..at])
-
-    bits += (word ^ b[at]).count_ones()
-  }
+  for at, word in a { bits += (word ^ b[at]).count_ones() }
 
   bits
 }

@@ -46,12 +46,6 @@ pub proof fn Code.codewords_have_zero_sums(self, page: [u64], layer: Size) {
   prove every check in 0..word_bits { not bit_of(sum_of(@layers[layer], page), check) } by {
     sum_has_the_checks(@layers[layer], page, check)
   }
-
-  same_bits(sum_of(@layers[layer], page), 0)
-}
-
-pub proof fn same_bits(a: u64, b: u64) {
-  claim if (every k in 0..64 { bit_of(a, k) == bit_of(b, k) }) { a == b } by bits
 }
 
 // What the page's parity adds to a layer's sum.
@@ -106,6 +100,5 @@ proof fn parity_is_staircase(layer: Size, count: Size, page: [u64]) {
   require min_layers <= count <= page.size, layer < count
   claim sum_of(parity_blocks(layer, count), page) == staircase_sum(layer, count, page)
 
-  cases layer == 0, layer == count - 1, layer == count / 2
   unfold sum_of(parity_blocks(layer, count), page) 4
 }

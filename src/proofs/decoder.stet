@@ -133,11 +133,6 @@ spec fn has_reached(
       or every later in layer..count { has_replies(decoding, iteration - 1, later, messages) })
 }
 
-proof fn readings_are_the_start(decoding: Decoding, messages: [SoftWord]) {
-  require decoding.readings.size == decoding.code.words
-  claim has_reached(decoding, 0, 0, decoding.readings, messages)
-}
-
 proof fn next_iteration_starts(
   decoding: Decoding,
   iteration: Size,
@@ -151,7 +146,6 @@ proof fn next_iteration_starts(
     is_total(decoding, iteration + 1, 0, column, totals[column])
   } by {
     turns_repeat(decoding.code, decoding.code.layers.size, column)
-    prove is_total(decoding, iteration, decoding.code.layers.size, column, totals[column])
   }
 }
 
@@ -182,18 +176,7 @@ proof fn Update.has_the_inputs(
   require @is_at(decoding, iteration, layer)
   claim @inputs(check) == decoding.inputs(iteration, layer, check)
 
-  places_are_unique(decoding.code, layer)
   unfold decoding.inputs(iteration, layer, check)
-  prove every at in 0..@edges.size {
-    @input(at, check) == decoding.inputs(iteration, layer, check)[at]
-  } by {
-    block = decoding.code.layers[layer][at]
-    turn = turn_at(decoding.code, @is_first, layer, block.column)
-    prove is_edge(decoding.code, @is_first, layer, at, @edges[at])
-    prove ((check + @edges[at].turn) % word_bits + turn) % word_bits
-      == (check + block.shift) % word_bits
-    prove is_total(decoding, iteration, layer, block.column, @totals[block.column])
-  }
 }
 
 proof fn Update.gives_the_next(
@@ -210,41 +193,12 @@ proof fn Update.gives_the_next(
     is_total(decoding, iteration, layer + 1, column, totals[column])
   }
 
-  blocks = decoding.code.layers[layer]
   prove every k in 0..word_bits { @inputs(k) == decoding.inputs(iteration, layer, k) } by {
     @has_the_inputs(decoding, iteration, layer, k)
   }
 
   prove every column in 0..totals.size {
     is_total(decoding, iteration, layer + 1, column, totals[column])
-  } by {
-    if place_of(blocks, column) is some(at) {
-      prove @edges[at].column == column and @is_output(at, totals[column], messages[at])
-      total_is_replaced(decoding, iteration, layer, column, at)
-    } else {
-      prove identical(totals[column], @totals[column])
-      prove is_total(decoding, iteration, layer, column, totals[column])
-      prove every bit in 0..word_bits {
-        decoding.total(iteration, layer + 1, column, bit)
-          == decoding.total(iteration, layer, column, bit)
-      } by {
-        unfold decoding.total(iteration, layer + 1, column, bit)
-      }
-    }
-  }
-}
-
-proof fn total_is_replaced(decoding: Decoding, iteration: Size, layer: Size, column: Int, at: Int) {
-  require layer < decoding.code.layers.size, place_of(decoding.code.layers[layer], column) == at
-
-  spec turn = turn_at(decoding.code, iteration == 0, layer + 1, column)
-  claim every k in 0..word_bits {
-    inputs = decoding.inputs(iteration, layer, k)
-    decoding.total(iteration, layer + 1, column, (k + turn) % word_bits)
-      == saturated(inputs[at] + reply(inputs, at))
-  } by {
-    prove ((k + turn) % word_bits - turn + word_bits) % word_bits == k
-    unfold decoding.total(iteration, layer + 1, column, (k + turn) % word_bits)
   }
 }
 
@@ -286,52 +240,16 @@ proof fn layer_is_min_sum(
 
   claim has_reached(decoding, iteration, layer + 1, totals, messages)
 
-  unfold has_reached(decoding, iteration, layer, totals_before, messages_before)
-  prove every at in 0..end - start { is_edge(code, iteration == 0, layer, at, update.edges[at]) }
-  places_are_unique(code, layer)
-  prove are_apart(update.edges, totals.size)
-  if iteration > 0 {
-    prove has_replies(decoding, iteration - 1, layer, messages_before)
-    unfold has_replies(decoding, iteration - 1, layer, messages_before)
-    prove every at in 0..end - start {
-      is_reply(decoding, iteration - 1, layer, at, update.messages[at])
-    }
-  }
-
   update.gives_the_next(decoding, iteration, layer, totals, messages[start..end])
-  prove has_replies(decoding, iteration, layer, messages)
   starts_are_in_order(code, layer)
-  prove every done in 0..layer { has_replies(decoding, iteration, done, messages) } by {
-    replies_stay(decoding, iteration, done, messages_before, messages)
-  }
 
   if iteration > 0 {
     prove every later in layer + 1..code.layers.size {
       has_replies(decoding, iteration - 1, later, messages)
     } by {
       starts_are_in_order(code, later)
-      replies_stay(decoding, iteration - 1, later, messages_before, messages)
     }
   }
-}
-
-proof fn replies_stay(
-  decoding: Decoding,
-  iteration: Size,
-  layer: Size,
-  before: [SoftWord],
-  after: [SoftWord],
-) {
-  require layer < decoding.code.layers.size, has_replies(decoding, iteration, layer, before)
-
-  spec start = start_of(decoding.code, layer)
-
-  require after.size == before.size
-  require every at in start..min(start + decoding.code.layers[layer].size, after.size) {
-    identical(after[at], before[at])
-  }
-
-  claim has_replies(decoding, iteration, layer, after)
 }
 
 // What `first_layer_holds` adds up over the first `count` edges.
@@ -346,10 +264,7 @@ proof fn word_has_its_bits(bits: [Bool], count: Size) {
   require count <= bits.size, count <= word_bits
   claim every k in 0..word_bits { bit_of(word_of(bits, count), k) == (k < count and bits[k]) }
 
-  if count > 0 {
-    word_has_its_bits(bits, count - 1)
-    set_bit_if(word_of(bits, count - 1), count - 1, bits[count - 1])
-  }
+  if count > 0 { word_has_its_bits(bits, count - 1) }
 }
 
 proof fn bit_of_rotated(word: u64, turn: Shift, k: Shift) {
@@ -363,19 +278,15 @@ proof fn word_is_guessed(decoding: Decoding, iteration: Size, column: Size, word
   claim decoding.guess(iteration)[column] == sign_bits(word).rotate_left(turn)
 
   bits = range_list(0, word_bits).map(bit => decoding.total(iteration, 0, column, bit) < 0)
-  unfold decoding.guess(iteration)
   prove decoding.guess(iteration)[column] == word_of(bits, word_bits)
   word_has_its_bits(bits, word_bits)
   prove every bit in 0..word_bits {
     bit_of(sign_bits(word).rotate_left(turn), bit) == bits[bit]
   } by {
     k = (bit - turn + word_bits) % word_bits
-    prove (k + turn) % word_bits == bit
     prove bit_of(sign_bits(word), k) == (word[k] < 0)
     bit_of_rotated(sign_bits(word), turn, k)
   }
-
-  same_bits(word_of(bits, word_bits), sign_bits(word).rotate_left(turn))
 }
 
 proof fn turns_add_up(word: u64, turn: Shift, more: Shift) {
@@ -409,7 +320,6 @@ proof fn signs_sum_is_first_layer(
       turn_at(code, iteration == 0, 0, block.column),
       Int(edges[count - 1].turn),
     )
-    prove code.layers[0][..count][..count - 1] == code.layers[0][..count - 1]
   }
 }
 
@@ -434,7 +344,6 @@ proof fn signs_are_the_guess(
     signs_sum(edges, totals, decoder.degrees[0]) == 0
   }
 
-  unfold has_reached(decoding, iteration, 0, totals, decoder.messages)
   prove every column in 0..code.words {
     decoding.guess(iteration)[column]
       == sign_bits(totals[column]).rotate_left(turn_at(code, iteration == 0, 0, column))

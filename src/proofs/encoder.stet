@@ -101,8 +101,6 @@ proof fn finished_is_encoded(code: Code, blank: [u64], draft: [u64], page: [u64]
 
   prove every word in 0..count { draft[word] == sum_of_layers(code, blank, word) }
   what_is_lacking(code, blank, draft, count)
-  prove page[0] == sum_of_layers(code, blank, count)
   prove every word in 0..count { page[word] == parity_word(code, blank, word) }
   prove range_list(0, count).map(_ => u64(0)) + blank[count..] == blank
-  unfold encoded(code, blank[count..])
 }

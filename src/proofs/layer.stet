@@ -80,16 +80,3 @@ spec fn are_two_least(inputs: [Int], count: Int, least: Int, second: Int) -> Boo
           == if magnitude(inputs[at]) == least { second } else { least }
     }
 }
-
-proof fn two_least_go_on(inputs: [Int], count: Int, least: Int, second: Int) {
-  require are_two_least(inputs, count, least, second), 0 <= count < inputs.size
-
-  spec next = magnitude(inputs[count])
-  claim are_two_least(inputs, count + 1, min(least, next), min(second, max(least, next)))
-
-  unfold are_two_least(inputs, count, least, second)
-  unfold are_two_least(inputs, count + 1, min(least, next), min(second, max(least, next)))
-  prove every at in 0..count {
-    least_but(inputs, at, count + 1) == min(least_but(inputs, at, count), next)
-  }
-}

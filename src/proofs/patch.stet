@@ -21,12 +21,6 @@ spec fn Band.crowding(self, patch: BandPatch) -> [u64; 4] {
 
 spec fn index_of(is_lit: Bool, draw: u32) -> Int { Int(is_lit) * levels + alias.slot_of(draw) }
 
-proof fn top_bytes_settle_it(draw: u32, entry: u32) {
-  claim if draw >> 24 != entry >> 24 {
-    alias.outcome(draw, entry) == alias.slot_of(if draw >> 24 < entry >> 24 { draw } else { entry })
-  }
-}
-
 proof fn Detector.bytes_are_enough(self, is_lit: Bool, count: Size, draw: u32) {
   require count < neighbor_counts
 
@@ -39,14 +33,4 @@ proof fn Detector.bytes_are_enough(self, is_lit: Bool, count: Size, draw: u32) {
   }
 
   prove has_entry(@crystal, count, index, top, @tables.alias_readings[count][index])
-  unfold has_entry(@crystal, count, index, top, @tables.alias_readings[count][index])
-  unfold reading_of(@crystal, is_lit, count, draw)
-  scene = Int(is_lit) * neighbor_counts + count
-  top_bytes_settle_it(draw, @crystal.slots[scene * levels + alias.slot_of(draw)])
-}
-
-proof fn ends_of_halves(number: u64, half: Size) {
-  require half < 2
-  claim byte_of(number, 4 * half) == u8.wrap(half_of(number, half))
-  claim byte_of(number, 4 * half + 3) == half_of(number, half) >> 24
 }

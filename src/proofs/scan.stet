@@ -107,17 +107,10 @@ proof fn Scan.band_gives_the_reading(
       (base + patch) % patches,
       band.scenes[mask][patch],
     )
-    unfold is_in_mask(above, word, below, mask, x)
   }
 
   prove @exposure(lane).is_lit(row, x) == bit_of(word, x)
   prove @exposure(lane).lit_neighbors(row, x) == lit_around(above, word, below, x)
-  prove (row * word_bits + x) / 2 == 4 * (base + patch) + k % patch_width / 2 and x % 2 == k % 2
-  prove @exposure(lane).draw(row, x) == draw_of(draws, k) by {
-    unfold @has_draws(base + patch, draws)
-  }
-
-  unfold @reading(base + patch, k)
 }
 
 // Where a row of one of the pages is, among the readings of them all.
@@ -204,17 +197,6 @@ proof fn Scan.pixel_is_stored(
     every k in 0..patch_pixels {
       if @is_right(before, other, k) { @is_right(after, other, k) }
     }
-  } by {
-    unfold @is_right(before, other, k)
-    unfold @is_right(after, other, k)
-    prove place == place_of(@pages.size, pixel / patch_width, patch / patches)
-    places_differ(
-      @pages.size,
-      pixel / patch_width,
-      patch / patches,
-      k / patch_width,
-      other / patches,
-    )
   }
 }
 
@@ -263,11 +245,6 @@ proof fn Scan.row_is_stored(
     } else {
       @is_in_patch(readings[patch % patches], patch, k)
     }
-
-  unfold @is_right(before, patch, k)
-  unfold @is_right(after, patch, k)
-  prove x_of(patch, k) / patch_width == patch % patches
-    and x_of(patch, k) % patch_width == k % patch_width
 }
 
 proof fn Scan.page_is_read(self, soft: [SoftWord], lane: Lane) {
@@ -289,19 +266,6 @@ proof fn Scan.page_is_read(self, soft: [SoftWord], lane: Lane) {
     prove patch / patches == row and k / patch_width == lane and x_of(patch, k) == x
     prove @is_right(soft, patch, k)
     unfold @is_right(soft, patch, k)
-    unfold @reading(patch, k)
     unfold place_of(rows, lane, row)
   }
-}
-
-proof fn masks_count_neighbors(above: u64, word: u64, below: u64, x: Shift) {
-  claim lit_around(above, word, below, x)
-    == Int(bit_of(above, x))
-      + Int(bit_of(below, x))
-      + Int(bit_of(word <<% 1, x))
-      + Int(bit_of(word >> 1, x))
-}
-
-proof fn bit_of_byte(word: u64, x: Shift) {
-  claim bit_of(word, x) == bit_of(byte_of(word, x / 8), x % 8)
 }
