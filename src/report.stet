@@ -58,6 +58,13 @@ pub fn shift_table(code: Code) -> Text {
 }
 
 pub fn curve_table(code: Code, curve: Curve) -> Text {
+  // Below the heading, each level has one row, in order, with that level's own counts.
+  claim before indented_table(cells) {
+    cells.size == curve.size + 1 and every at, point in curve { shows_counts(cells[at + 1], point) }
+  }
+
+  claim last indented_table returned laid_out and result.starts_with(laid_out)
+
   var rows: List<List<Text>> = [
     ["SNR dB", "pages", "failed", "silent", "page failure rate", "95% bounds", "bit error rate"],
   ]
@@ -65,11 +72,16 @@ pub fn curve_table(code: Code, curve: Curve) -> Text {
   indented_table(rows) + "  {finding_text(floor.find(curve))}\n"
 }
 
+spec fn shows_counts(row: [Text], point: Point) -> Bool {
+  row.size == 7
+    and row[0] == "{point.snr}"
+    and row[1] == point.tally.pages.with_commas()
+    and row[2] == point.tally.failures.with_commas()
+    and row[3] == point.tally.wrong_codewords.with_commas()
+}
+
 fn point_row(code: Code, point: Point) -> List<Text> {
-  claim result.size == 7 and result[0] == "{point.snr}"
-  claim result[1] == point.tally.pages.with_commas()
-  claim result[2] == point.tally.failures.with_commas()
-  claim result[3] == point.tally.wrong_codewords.with_commas()
+  claim shows_counts(result, point)
 
   // A level with no failures gets an upper bound, and no estimate.
   claim if point.tally.failures == 0 {
