@@ -62,6 +62,8 @@ Proved:
   on the very page that reaches `--pages` or `--failures`.
 - Only one set of counts fits that definition, which has no threads in it. That Stet's parallel
   loops give a plain loop's results is taken on trust.
+- A full report's candidates have just the rates that you asked for, each rounded to the nearest
+  word of parity.
 - Each code's table has a row for each level that was measured, with that level's own pages,
   failures and silent failures. Laying the cells out in columns is only tested.
 - A full report ends with a recommendation that's drawn from every code's counts at the crystal's

@@ -74,7 +74,23 @@ pub fn Options.levels(self) -> List<Level> {
 // Returns the candidates' shapes, from the most parity to the least, with no repeats.
 pub fn Options.shapes(self) -> List<Shape> {
   claim if succeeds {
-    every shape in result { shape.words * word_bits == @page_bits }
+    every shape in result {
+      shape.words * word_bits == @page_bits and shape.weight == @weight
+    }
+  }
+
+  // A rate that was dropped here might have been the leanest to meet the target.
+  spec asked = if @rates.is_empty() { default_rates[..] } else { @rates[..] }
+  claim if succeeds {
+    every rate in asked {
+      any shape in result { rate.rounds_to(shape.layers, shape.words) }
+    }
+  }
+
+  claim if succeeds {
+    every shape in result {
+      any rate in asked { rate.rounds_to(shape.layers, shape.words) }
+    }
   }
 
   rates = if @rates.is_empty() { default_rates[..] } else { @rates[..] }

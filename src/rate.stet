@@ -21,7 +21,15 @@ pub Rate is FromText {
 
 // Returns how many of a page's words go to parity, to the nearest. A tie gets more parity.
 pub fn Rate.parity_words(self, words: Size) -> Int {
+  claim @rounds_to(result, words)
+
   words.mul_div(@total - @data, @total, :half_up) else panic("a share is less than the whole")
+}
+
+// Whether `parity` is at most half a word over the exact share, and less than half a word under.
+pub spec fn Rate.rounds_to(self, parity: Int, words: Int) -> Bool {
+  excess = parity * @total - words * (@total - @data)
+  0 < 2 * excess + @total <= 2 * @total
 }
 
 test "a rate is read as a fraction, and shown in lowest terms" {
