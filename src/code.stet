@@ -31,6 +31,7 @@ pub type Refusal = bad_shape | four_cycle
 // Accepts the layers as a code, unless they're malformed or have a cycle of length four.
 pub fn Code.accept(words: Size, take layers: List<Layer>) -> Code {
   claim if succeeds { result.words == words and result.layers == old layers }
+  claim succeeds == (is_well_formed(words, old layers) and not has_four_cycle(old layers))
 
   if not min_layers <= layers.size < words { fail Refusal.bad_shape }
   if not layers.all(layer => is_in_order(layer, words)) { fail Refusal.bad_shape }
@@ -41,6 +42,13 @@ pub fn Code.accept(words: Size, take layers: List<Layer>) -> Code {
 
   if has_four_cycle(layers) { fail Refusal.four_cycle }
   Code { words, layers }
+}
+
+spec fn is_well_formed(words: Size, layers: [Layer]) -> Bool {
+  min_layers <= layers.size < words and every index, layer in layers {
+    is_in_order(layer, words)
+      and layer.filter(block => block.column < layers.size) == parity_blocks(index, layers.size)
+  }
 }
 
 pub fn Code.parity_words(self) -> Size { @layers.size }
