@@ -47,39 +47,51 @@ recommended, 2 for options that can't be used, and 3 if the report couldn't be w
   an upper bound, at the sweep's cleanest level.
 
 ## How far to trust it
-Proved:
+Proved, of codes and pages:
 - No accepted code has a cycle of length four: in its full matrix, no two checks share two bits.
-- The parity test passes a page exactly when every check covers an even number of set bits, and the
-  decoder calls a page good exactly when it passes that test.
-- The decoder's answer is exactly that of min-sum, as src/min_sum.stet defines it from the code and
-  the readings alone. So neither the page that was written nor an earlier page can change it.
 - With any accepted code, an encoded page satisfies all the parity checks and holds its data
   unchanged, and encoding never stops the program.
 - Every pixel gets the reading that src/exposure.stet defines from the crystal's tables, its own
   page and that page's random stream.
-- A level's counts are exactly those of its pages, as src/experiment.stet defines them one at a
-  time. Every page that decodes to anything but what was written is a failure, and the level ends
-  on the very page that reaches `--pages` or `--failures`.
-- Only one set of counts fits that definition, which has no threads in it. That Stet's parallel
-  loops give a plain loop's results is taken on trust.
-- A full report's candidates have just the rates that you asked for, each rounded to the nearest
-  word of parity.
-- Each code's table has a row for each level that was measured, with that level's own pages,
-  failures and silent failures. Laying the cells out in columns is only tested.
-- A full report ends with a recommendation that's drawn from every code's counts at the crystal's
-  own level. The code that it names has an upper bound within the target, no leaner one does, and
-  one is named whenever any qualifies. Its share of failed pages is within the target too. That the
-  bounds have their stated confidence is only tested.
-- Every rate or bound that the report formats is above zero. A level with no failures, and a floor
-  that wasn't seen, each get an upper bound. Turning the number into digits is only tested.
+- The decoder's answer is exactly that of min-sum, as src/min_sum.stet defines it from the code and
+  the readings alone. So neither the page that was written nor an earlier page can change it.
+- The parity test passes a page exactly when every check covers an even number of set bits, and the
+  decoder calls a page good exactly when it passes that test.
 - The two steps that differ with and without AVX-512, a rotation in the decoder and a lookup in the
   detector, give the same answers either way.
 
+Proved, of the counts and the report:
+- A level's counts are exactly those of its pages, as src/experiment.stet defines them one at a
+  time. Every page that decodes to anything but what was written is a failure, and the level ends
+  on the very page that reaches `--pages` or `--failures`.
+- Only one set of counts fits that definition, which has no threads in it.
+- A full report's candidates have just the rates that you asked for, each rounded to the nearest
+  word of parity.
+- Each code's table has a row for each level that was measured, with that level's own pages,
+  failures and silent failures.
+- A full report ends with a conclusion, whose recommendation is drawn from every code's counts at
+  the crystal's own level. The code that it names has an upper bound within the target, no leaner
+  one does, and one is named whenever any qualifies. Its share of failed pages is within the target
+  too.
+- Every error rate or bound that the report formats is above zero. A level with no failures, and a
+  floor that wasn't seen, each get an upper bound.
+
+The proofs take Stet's library on trust, including that its parallel loops give a plain loop's
+results. Apart from the encoder's, they don't show that the program never stops with a panic.
+
+Checked at run time, where a failure stops the program:
+- Each code that the builder proposes is well formed and has no four-cycle.
+- Any index, sum or precondition that the compiler couldn't prove safe.
+
 Only tested:
-- One seed gives the same counts as a plain loop, and the same report on 1, 2, 3 and 8 threads.
-- The vector decoder, detector and encoder agree bit for bit with plain ones, and each page gets the
-  numbers of its own random stream.
-- The crystal's tables agree with a direct simulation of the light.
-- The bounds match published values, and keep their confidence when a level stops early.
-- The builder picks the same shifts as a plain search.
-- The count of six-cycles, finding floors, and the report's wording.
+- The built program gives the same report on 1, 2, 3 and 8 threads.
+- The definitions of min-sum, a reading and a random stream are the intended ones: the code agrees
+  bit for bit with separate plain versions, and with Stet's own generator.
+- The crystal's tables agree with a direct simulation of the light, and a lookup gives each level
+  its exact share of the draws.
+- The bounds match published values, and keep their stated confidence when a level stops early.
+- The builder finds codes of the weight that you asked for, with the same shifts as a plain search.
+- The sweep has each step from `--from` to `--to`, and each level's seed depends on yours.
+- The count of six-cycles, and finding floors.
+- The rest of the report: the estimates and bounds beside nonzero counts, the table of verdicts, the
+  advice, the columns, and that a number above zero is never rounded to zero in print.
