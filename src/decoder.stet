@@ -367,7 +367,6 @@ inline fn update_any_layer(
     invariant every k in 0..word_bits { (signs[k] < 0) == is_odd(update.inputs(k), at) }
 
     rest = rest_of(totals, edge, messages[at], is_first)
-    prove update.is_input(at, rest)
     prove every k in 0..word_bits {
       next = magnitude(update.inputs(k)[at])
       are_two_least(

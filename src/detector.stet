@@ -200,11 +200,6 @@ inline fn next_draws(edit noise: Streams, scan: ProofOnly<Scan>, patch: ProofOnl
   var draws = [[u64(0); lanes]; patch_width / 2]
   for pair in 0..patch_width / 2 {
     invariant noise.are_after(scan.streams, 4 * patch + pair)
-    invariant every done in 0..pair {
-      every k in 0..lanes {
-        draws[done][k] == scan.streams.lane(k).number(4 * patch + done)
-      }
-    }
 
     draws[pair] = noise.next()
   }
@@ -253,8 +248,6 @@ inline fn store_row(readings: [Words; patches], rows: Size, row: Size, edit soft
   claim is_stored(readings, rows, row, old soft, soft, lanes)
 
   for page in 0..lanes {
-    invariant is_stored(readings, rows, row, old soft, soft, page)
-
     var own = [u64(0); patches]
     for patch in 0..patches { own[patch] = readings[patch][page] }
     bytes = bytes_of(own)

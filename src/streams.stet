@@ -94,11 +94,7 @@ pub simd fn Streams.fill(edit self, edit words: [Words]) {
   simd512.enable()
 
   var streams = copy self
-  for at in 0..words.size {
-    invariant streams.are_after(self, at)
-
-    words[at] = streams.next()
-  }
+  for at in 0..words.size { words[at] = streams.next() }
 
   self = streams
 }

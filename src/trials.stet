@@ -100,8 +100,10 @@ fn try_pages(code: Code, detector: Detector, effort: Effort, seed: u64, first: I
   var decoded = List.filled(code.words, u64(0))
   proof no_pages_are_counted(experiment, first)
   loop {
-    // The pages so far are counted, and neither limit has been reached.
+    // Each page so far is counted once.
     invariant decoder.is_for(code) and experiment.is_counted(first, tally)
+
+    // Neither limit has been reached, so the next page can't overshoot one.
     invariant tally.pages < effort.pages and tally.failures < effort.failures
 
     start = first + tally.pages

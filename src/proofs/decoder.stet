@@ -166,19 +166,6 @@ spec fn Update.is_at(self, decoding: Decoding, iteration: Int, layer: Int) -> Bo
       or every at in 0..@edges.size { is_reply(decoding, iteration - 1, layer, at, @messages[at]) })
 }
 
-proof fn Update.has_the_inputs(
-  self,
-  decoding: Decoding,
-  iteration: Size,
-  layer: Size,
-  check: Shift,
-) {
-  require @is_at(decoding, iteration, layer)
-  claim @inputs(check) == decoding.inputs(iteration, layer, check)
-
-  unfold decoding.inputs(iteration, layer, check)
-}
-
 proof fn Update.gives_the_next(
   self,
   decoding: Decoding,
@@ -193,13 +180,7 @@ proof fn Update.gives_the_next(
     is_total(decoding, iteration, layer + 1, column, totals[column])
   }
 
-  prove every k in 0..word_bits { @inputs(k) == decoding.inputs(iteration, layer, k) } by {
-    @has_the_inputs(decoding, iteration, layer, k)
-  }
-
-  prove every column in 0..totals.size {
-    is_total(decoding, iteration, layer + 1, column, totals[column])
-  }
+  prove every k in 0..word_bits { @inputs(k) == decoding.inputs(iteration, layer, k) }
 }
 
 proof fn layer_is_min_sum(

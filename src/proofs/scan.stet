@@ -109,7 +109,6 @@ proof fn Scan.band_gives_the_reading(
     )
   }
 
-  prove @exposure(lane).is_lit(row, x) == bit_of(word, x)
   prove @exposure(lane).lit_neighbors(row, x) == lit_around(above, word, below, x)
 }
 
