@@ -42,3 +42,18 @@ test "these aren't floors" {
   expect find(curve_of([0, 0, 0])) is :unseen(_, _)
   expect find(curve_of([7])) is :unseen(_, _)
 }
+
+// These counts are from a run of rate 1/2 with no blur, in steps of 0.01 dB.
+test "a fine sweep's scatter isn't a floor" {
+  failures = [
+    91, 87, 86, 83, 85, 85, 86, 74, 81, 84, 77, 76, 78, 68, 74, 68, 69, 55, 61, 42, 62, 55, 46, 50,
+    54, 43, 40, 44, 39, 37, 37, 31, 27, 27, 26, 25, 20, 23, 17, 14, 11, 15, 14, 10, 12, 12, 8, 5,
+    10, 6, 7,
+  ]
+  curve = List.filled_by(failures.size, i => Point {
+    snr: Decibels.units(630 + i),
+    tally: Tally { pages: 100, failures: failures[i] },
+  })
+
+  expect find(curve) is :unseen(_, _)
+}
