@@ -1,3 +1,4 @@
+import random
 import ./crystal { Decibels }
 
 // Returns a sweep from 5 dB, in steps of 1 dB, with these failures in a million pages.
@@ -56,4 +57,38 @@ test "a fine sweep's scatter isn't a floor" {
   })
 
   expect find(curve) is :unseen(_, _)
+}
+
+// Draws a sweep in steps of 0.02 dB from these true rates. Each level ends at its 30th failure.
+fn drawn_curve(rates: [F64], edit rng: random.Rng) -> Curve {
+  List.filled_by(rates.size, i => {
+    var pages = 0
+    for _ in 0..30 {
+      gap = ((1.0 - rng.float()).ln() / (-rates[i]).log1p()).floor()
+      pages += 1 + (gap.to_int() else panic("the rate is above zero"))
+    }
+
+    Point { snr: Decibels.units(500 + 2 * i), tally: Tally { pages, failures: 30 } }
+  })
+}
+
+// Draws 40 sweeps, where each level's true rate is `decades` below one half.
+fn floors_in_40_sweeps(levels: Size, decades: fn(Int) -> F64) -> Int {
+  rates = List.filled_by(levels, level => 0.5 * F64(10).pow(-decades(level)))
+  var rng = random.new(1), floors = 0
+  for _ in 0..40 {
+    floors += Int(find(drawn_curve(rates, edit rng)) is :seen(_))
+  }
+
+  floors
+}
+
+test "a fall that never eases gets a floor in at most 5% of sweeps, however many levels they have" {
+  levels = each(5, 30, 150)
+  (slope, steepening) = each((0.0, 0.0), (0.02, 0.0), (0.06, 0.0), (0.0, 0.0004))
+  expect floors_in_40_sweeps(levels, level => (slope + steepening * F64(level)) * F64(level)) <= 2
+}
+
+test "a real floor is still found among many levels" {
+  expect floors_in_40_sweeps(150, level => 0.08 * F64(min(level, 50)) + 0.02 * F64(level)) == 40
 }
