@@ -4,8 +4,8 @@
 - SPEC.md doesn't say at what noise, or for which error rate, the target has to be met. Here it's
   the share of pages that fail, at the one noise level that the designer gives for the crystal.
 - It doesn't say how steep "steeply" is. Here a floor is where the failures that were seen fall
-  less than half as fast as on some noisier stretch of the sweep, and the confidence bounds rule
-  out that earlier slope.
+  less than half as fast as on some noisier stretch of the sweep, and 95% bounds that hold for all of
+  its levels at once rule out that earlier slope.
 
 ## What must always hold
 1. Every page that I write satisfies all of its code's parity checks, and holds my data unchanged.

@@ -2,11 +2,14 @@
 //
 // They still hold for a measurement that stops at a set number of failures, as long as it stops on
 // that very page. A normal approximation wouldn't do, since the counts that matter are near zero.
-import ./trials { Tally }
+import ./trials { Count, Tally }
 
 // The chance that a pair of bounds misses the true rate. Each side gets half of it.
 pub type Risk = F64 where 0.0 < it < 1.0
 pub const usual_risk: Risk = 0.05
+
+// Splits the usual risk among several pairs of bounds, so that they all hold at once.
+pub fn risk_for_each(pairs: Count) -> Risk { usual_risk / F64(pairs) }
 
 pub data Bounds { low: F64, high: F64 }
 

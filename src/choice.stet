@@ -1,6 +1,6 @@
 // Recommends the leanest code that's shown to meet the target.
-import ./bounds { Bounds, Risk, usual_risk }
-import ./trials { Count, Tally }
+import ./bounds { Bounds, risk_for_each, usual_risk }
+import ./trials { Tally }
 
 // The largest share of pages that may fail.
 pub type Target = F64 where 0.0 < it < 1.0, "has to be above 0 and below 1"
@@ -12,8 +12,6 @@ pub data Evidence { parity_words: Size, bounds: Bounds }
 pub type Verdict = meets | misses | undecided
 
 // Each candidate is another chance for a bad code to be lucky, so they split the usual risk.
-pub fn risk_for_each(candidates: Count) -> Risk { usual_risk / F64(candidates) }
-
 pub fn weigh(candidates: [Candidate]) -> List<Evidence> {
   claim result.size == candidates.size
   claim every at, each in candidates {

@@ -3,7 +3,7 @@
 // A stretch is a floor if the failures that were seen fell less than half as fast as they're shown
 // to have fallen before it. The confidence bounds also have to rule out the earlier slope, so that
 // a few unlucky pages can't pass for a floor.
-import ./bounds { Bounds, usual_risk }
+import ./bounds { Bounds, risk_for_each, usual_risk }
 import ./crystal { Snr }
 import ./trials { Tally }
 
@@ -32,7 +32,8 @@ pub fn find(curve: Curve) -> Finding {
     snr == cleanest.snr and at_most == bounds.of(cleanest.tally, usual_risk).high and at_most > 0.0
   }
 
-  limits = curve.map(point => bounds.of(point.tally, usual_risk))
+  // Each level is another chance to be unlucky, so these bounds hold for all of them at once.
+  limits = curve.map(point => bounds.of(point.tally, risk_for_each(curve.size)))
   var earlier_fall = 0.0
   for at, start in curve {
     for before in 0..at {
@@ -52,7 +53,8 @@ pub fn find(curve: Curve) -> Finding {
     }
   }
 
-  :unseen(curve[curve.size - 1].snr, limits[curve.size - 1].high)
+  last = curve[curve.size - 1]
+  :unseen(last.snr, bounds.of(last.tally, usual_risk).high)
 }
 
 // In decades per dB. A fall from a rate of 0 is minus infinity.

@@ -176,7 +176,7 @@ table verdict_text(verdict: Verdict) -> Str {
 // Names the limit that ended an undecided measurement.
 fn advice_for(options: Options, tally: Tally, candidate_count: Count) -> Text {
   if tally.failures == options.failures { return "raise --failures" }
-  needed = bounds.clean_pages_needed(options.target, choice.risk_for_each(candidate_count))
+  needed = bounds.clean_pages_needed(options.target, bounds.risk_for_each(candidate_count))
   if F64(tally.pages) >= needed { return "raise --pages" }
   count = needed.to_int() else return "it would take more pages than can be counted"
   "raise --pages to {count} or more"
