@@ -92,3 +92,14 @@ test "a fall that never eases gets a floor in at most 5% of sweeps, however many
 test "a real floor is still found among many levels" {
   expect floors_in_40_sweeps(150, level => 0.08 * F64(min(level, 50)) + 0.02 * F64(level)) == 40
 }
+
+// These counts are from a run of rate 1/4 with a blur of 0.2, in steps of 0.02 dB.
+test "a waterfall that goes on as before after a jump isn't a floor" {
+  failures = [1796, 1476, 1225, 398, 320, 283, 233, 179]
+  curve = List.filled_by(failures.size, i => Point {
+    snr: Decibels.units(366 + 2 * i),
+    tally: Tally { pages: 20_000, failures: failures[i] },
+  })
+
+  expect find(curve) is :unseen(_, _)
+}
