@@ -103,3 +103,14 @@ test "a waterfall that goes on as before after a jump isn't a floor" {
 
   expect find(curve) is :unseen(_, _)
 }
+
+test "a waterfall gets no floor from a threefold jump either way, wherever that is" {
+  (jump, jump_at, gap) = (each(-0.5, 0.5), each(1, 2, 10, 30, 58, 59), each(1, 2, 5))
+  curve = List.filled_by(60, i => {
+    decades = 0.05 * F64(gap * i) + if i >= jump_at { jump } else { 0.0 }
+    pages = F64(10).pow(3.0 + decades).round().to_int() else panic("it's under 10^19")
+    Point { snr: Decibels.units(500 + gap * i), tally: Tally { pages, failures: 300 } }
+  })
+
+  expect find(curve) is :unseen(_, _)
+}
