@@ -5,7 +5,8 @@
   the share of pages that fail, at the one noise level that the designer gives for the crystal.
 - It doesn't say how steep "steeply" is. Here a floor is where the failures that were seen fall
   less than half as fast as on some noisier stretch of the sweep, and 95% bounds that hold for all of
-  its levels at once rule out that earlier slope.
+  its levels at once rule out that earlier slope. Each stretch spans at least 0.25 dB, so a sweep
+  narrower than 0.5 dB never shows a floor.
 
 ## What must always hold
 1. Every page that I write satisfies all of its code's parity checks, and holds my data unchanged.

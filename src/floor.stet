@@ -4,8 +4,12 @@
 // to have fallen before it. The confidence bounds also have to rule out the earlier slope, so that
 // a few unlucky pages can't pass for a floor.
 import ./bounds { Bounds, risk_for_each, usual_risk }
-import ./crystal { Snr }
+import ./crystal { Decibels, Snr }
 import ./trials { Tally }
+
+// Readings are rounded, so failures can jump threefold at the level where one rounds the other way.
+// Over a shorter stretch than this, a jump would pass for a slope.
+const min_stretch: Decibels = 0.25
 
 pub data Point { snr: Snr, tally: Tally } where tally.pages > 0
 
@@ -37,6 +41,7 @@ pub fn find(curve: Curve) -> Finding {
   var earlier_fall = 0.0
   for at, start in curve {
     for before in 0..at {
+      if start.snr - curve[before].snr < min_stretch { break }
       least_fall = fall_between(curve[before].snr, limits[before].low, start.snr, limits[at].high)
       earlier_fall = max(earlier_fall, least_fall)
     }
@@ -44,7 +49,7 @@ pub fn find(curve: Curve) -> Finding {
     if earlier_fall == 0.0 { continue }
     for after in at + 1..curve.size {
       end = curve[after]
-      if end.tally.failures == 0 { continue }
+      if end.tally.failures == 0 or end.snr - start.snr < min_stretch { continue }
       fall = fall_between(start.snr, limits[at].high, end.snr, limits[after].low)
       seen_fall = fall_between(start.snr, start.tally.rate(), end.snr, end.tally.rate())
       if seen_fall < earlier_fall / 2.0 and fall < earlier_fall {

@@ -59,7 +59,7 @@ test "a fine sweep's scatter isn't a floor" {
   expect find(curve) is :unseen(_, _)
 }
 
-// Draws a sweep in steps of 0.02 dB from these true rates. Each level ends at its 30th failure.
+// Draws a sweep in steps of 0.15 dB from these true rates. Each level ends at its 30th failure.
 fn drawn_curve(rates: [F64], edit rng: random.Rng) -> Curve {
   List.filled_by(rates.size, i => {
     var pages = 0
@@ -68,7 +68,7 @@ fn drawn_curve(rates: [F64], edit rng: random.Rng) -> Curve {
       pages += 1 + (gap.to_int() else panic("the rate is above zero"))
     }
 
-    Point { snr: Decibels.units(500 + 2 * i), tally: Tally { pages, failures: 30 } }
+    Point { snr: Decibels.units(500 + 15 * i), tally: Tally { pages, failures: 30 } }
   })
 }
 
