@@ -136,3 +136,10 @@ test "a reader that goes away is reported as lost output" with scenarios {
     expect process.wait_for_exit(1m) == 3
   })
 }
+
+test "a limit on iterations that's too high to reach doesn't get in the way" with scenarios {
+  with_tool(() => {
+    expect sweep_rows("--rate 1/2 --from 12 --snr 12 --iterations {Int.max_value()}")
+      == ["12.00 50 0 0"]
+  })
+}
