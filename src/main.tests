@@ -143,3 +143,29 @@ test "a limit on iterations that's too high to reach doesn't get in the way" wit
       == ["12.00 50 0 0"]
   })
 }
+
+// The builder's time rules out the largest page here, so test/size.sh tries that.
+test "each number gives a full report at both ends of what's accepted" with scenarios {
+  most = "{Int.max_value()}"
+  (option, low, high) = each(
+    ("--pages", "1", "{most}"),
+    ("--failures", "1", "{most}"),
+    ("--iterations", "1", "{most}"),
+    ("--threads", "1", "{most}"),
+    ("--seed", "0", "{u64.max_value()}"),
+    ("--target", "5e-324", "0.9999999999999999"),
+    ("--snr", "0", "30"),
+    ("--step", "0.01", "30"),
+    ("--blur", "0", "0.25"),
+    ("--weight", "2", "8"),
+  )
+
+  // With no limit on pages, only failures can end a level.
+  levels = if option == "--pages" { "--from 0 --to 0 --snr 0" } else { "--from 12 --pages 3" }
+  with_tool(() => {
+    for value in [low, high] {
+      outcome = run_command("--page-bits 640 --rate 1/5 {levels} {option} {value}")
+      expect outcome.exit_code == 0 and outcome.stderr == "" and outcome.stdout.contains("Target:")
+    }
+  })
+}
