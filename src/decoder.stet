@@ -27,6 +27,8 @@ const prefetch_edges = 24
 data Edge { column: u32, turn: Turn }
 type Turn = u8 where it < word_bits
 
+pub type Iteration = Int where it >= 0
+
 // The working memory for one code, which can be reused from page to page.
 pub type Decoder {
   degrees: List<Size>,      // how many edges each layer has
@@ -110,7 +112,7 @@ pub fn Decoder.decode(
   edit self,
   code: Code,
   edit totals: [SoftWord],
-  max_iterations: Size,
+  max_iterations: Iteration,
   known: [u64],
   edit page: [u64],
 ) -> Bool {
@@ -206,7 +208,7 @@ simd fn Decoder.later_iteration(
   edit self,
   edit totals: [SoftWord],
   decoding: ProofOnly<Decoding>,
-  iteration: ProofOnly<Size>,
+  iteration: ProofOnly<Iteration>,
 ) {
   require totals.size == @turns.size
   proved require @is_for(decoding.code), iteration > 0
@@ -224,7 +226,7 @@ inline fn iterate(
   edit totals: [SoftWord],
   edit all_messages: [SoftWord],
   decoding: ProofOnly<Decoding>,
-  iteration: ProofOnly<Size>,
+  iteration: ProofOnly<Iteration>,
   is_first: Bool,
 ) {
   spec code = decoding.code

@@ -135,7 +135,7 @@ spec fn has_reached(
 
 proof fn next_iteration_starts(
   decoding: Decoding,
-  iteration: Size,
+  iteration: Iteration,
   totals: [SoftWord],
   messages: [SoftWord],
 ) {
@@ -169,7 +169,7 @@ spec fn Update.is_at(self, decoding: Decoding, iteration: Int, layer: Int) -> Bo
 proof fn Update.gives_the_next(
   self,
   decoding: Decoding,
-  iteration: Size,
+  iteration: Iteration,
   layer: Size,
   totals: [SoftWord],
   messages: [SoftWord],
@@ -185,7 +185,7 @@ proof fn Update.gives_the_next(
 
 proof fn layer_is_min_sum(
   decoding: Decoding,
-  iteration: Size,
+  iteration: Iteration,
   layer: Size,
   edges: [Edge],
   totals_before: [SoftWord],
@@ -252,7 +252,7 @@ proof fn bit_of_rotated(word: u64, turn: Shift, k: Shift) {
   claim bit_of(word.rotate_left(turn), (k + turn) % word_bits) == bit_of(word, k)
 }
 
-proof fn word_is_guessed(decoding: Decoding, iteration: Size, column: Size, word: SoftWord) {
+proof fn word_is_guessed(decoding: Decoding, iteration: Iteration, column: Size, word: SoftWord) {
   require column < decoding.code.words, is_total(decoding, iteration, 0, column, word)
 
   spec turn = turn_at(decoding.code, iteration == 0, 0, column)
@@ -276,7 +276,7 @@ proof fn turns_add_up(word: u64, turn: Shift, more: Shift) {
 
 proof fn signs_sum_is_first_layer(
   decoding: Decoding,
-  iteration: Size,
+  iteration: Iteration,
   edges: [Edge],
   totals: [SoftWord],
   count: Size,
@@ -308,7 +308,7 @@ proof fn signs_sum_is_first_layer(
 proof fn signs_are_the_guess(
   decoder: Decoder,
   decoding: Decoding,
-  iteration: Size,
+  iteration: Iteration,
   totals: [SoftWord],
 ) {
   spec code = decoding.code
