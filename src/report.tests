@@ -46,3 +46,18 @@ test "and nor is the least float, or the bound after the most pages" {
   expect is_shown_above_zero(F64.from_bits(1))
   expect bounds_text(bounds.of(Tally { pages: Int.max_value() }, usual_risk)) == "under 4.00e-19"
 }
+
+fn options_with(pages: Count, failures: Count, target: choice.Target) -> Options {
+  Options { pages, failures, target, rates: [], threads: none, shifts: false }
+}
+
+// Two failures in 36,887 pages would leave a bound of nearly twice the target.
+test "the pages that are advised allow for the failures that were seen" {
+  expect advice_for(options_with(30_000, 100, 1e-4), Tally { pages: 30_000, failures: 2 }, 1)
+    == "raise --pages to 72245 or more"
+}
+
+test "a level that ended at both limits needs both raised" {
+  expect advice_for(options_with(1, 1, 0.5), Tally { pages: 1, failures: 1 }, 1)
+    == "raise --failures, and raise --pages to 9 or more"
+}
