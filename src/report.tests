@@ -61,3 +61,22 @@ test "a level that ended at both limits needs both raised" {
   expect advice_for(options_with(1, 1, 0.5), Tally { pages: 1, failures: 1 }, 1)
     == "raise --failures, and raise --pages to 9 or more"
 }
+
+test "the advice names each limit that was reached, and just enough pages if no more fail" {
+  (failures, successes, candidates) = (each(0, 1, 2, 30), each(1, 50, 40_000), each(1, 5))
+  tally = Tally { pages: failures + successes, failures }
+  risk = usual_risk / F64(candidates)
+  limits = bounds.of(tally, risk)
+  target = limits.low + each(0.1, 0.9) * (limits.high - limits.low)
+  (spare_pages, spare_failures) = if failures == 0 { (0, 1) } else { each((0, 1), (1, 0), (0, 0)) }
+  options = options_with(tally.pages + spare_pages, failures + spare_failures, target)
+
+  advice = advice_for(options, tally, candidates)
+  expect advice.contains("--failures") == (spare_failures == 0)
+  expect advice.contains("--pages") == (spare_pages == 0)
+  if spare_pages == 0 {
+    [pages] = advice.words().filter_map(word => word.to_int()) else panic("no count is advised")
+    expect bounds.of(Tally { pages, failures }, risk).high <= target
+    expect bounds.of(Tally { pages: pages - 1, failures }, risk).high > target
+  }
+}
