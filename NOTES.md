@@ -34,4 +34,5 @@
 - If the crystal misreads too few bits for its tables to resolve, the report says "under 7.45e-09".
 - Each code's report names only the first floor, from the noisy end.
 - Bounds are printed to three digits, rounded to the nearest. Verdicts use the unrounded ones.
+- The pages that are advised for an undecided code are just enough if no more of them fail.
 - `--threads` can only lower the number of threads, from one for each core.

@@ -20,7 +20,7 @@ prints a table for each code, and ends:
        8/9  2.73e-01 to 4.19e-01     missed
 
     Recommended: rate 3/4: 1,728 bits of data and 576 of parity.
-    Rate 5/6 might meet it. To find out, raise --pages.
+    Rate 5/6 might meet it. To find out, raise --pages to 141494 or more.
 
 To settle rate 5/6 and print its shifts, and then to see a real floor in a lighter code:
 

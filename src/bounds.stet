@@ -26,10 +26,21 @@ pub fn of(tally: Tally, risk: Risk) -> Bounds {
   }
 }
 
-// Returns how many pages it takes, with no failure among them, to bring the upper bound down to
-// `rate`. It's a float because a tiny rate takes more pages than an Int can count.
-pub fn clean_pages_needed(rate: F64, risk: Risk) -> F64 {
-  ((risk / 2.0).ln() / (-rate).log1p()).ceil()
+// Returns how many pages it takes, with just these failures among them, to bring the upper bound
+// down to `rate`. A tiny rate takes more than an Int can count, and gives none.
+pub fn pages_needed(failures: Int, rate: F64, risk: Risk) -> Int? {
+  var too_few = failures, enough = Int.max_value()
+  if upper_bound(failures, enough, risk / 2.0) > rate { return none }
+  while enough - too_few > 1 {
+    middle = too_few + (enough - too_few) / 2
+    if upper_bound(failures, middle, risk / 2.0) > rate {
+      too_few = middle
+    } else {
+      enough = middle
+    }
+  }
+
+  enough
 }
 
 // Finds the rate at which so few events in n tries have a chance of only `tail`.

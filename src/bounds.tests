@@ -54,6 +54,6 @@ test "stopping early doesn't make either bound wrong more often than it may be" 
 
 test "the clean pages that are needed are just enough" {
   rate = each(0.3, 1e-4, 1e-9)
-  pages = clean_pages_needed(rate, 0.01).to_int() else panic("it's small")
+  pages = pages_needed(0, rate, 0.01) else panic("it's small")
   expect of(Tally { pages }, 0.01).high <= rate < of(Tally { pages: pages - 1 }, 0.01).high
 }

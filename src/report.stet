@@ -173,13 +173,15 @@ table verdict_text(verdict: Verdict) -> Str {
   :undecided => "undecided"
 }
 
-// Names the limit that ended an undecided measurement.
+// Names each limit that ended an undecided measurement. A longer run starts with the same pages, so
+// it has to make up for the same failures.
 fn advice_for(options: Options, tally: Tally, candidate_count: Count) -> Text {
-  if tally.failures == options.failures { return "raise --failures" }
-  needed = bounds.clean_pages_needed(options.target, bounds.risk_for_each(candidate_count))
-  if F64(tally.pages) >= needed { return "raise --pages" }
-  count = needed.to_int() else return "it would take more pages than can be counted"
-  "raise --pages to {count} or more"
+  if tally.pages < options.pages { return "raise --failures" }
+  risk = bounds.risk_for_each(candidate_count)
+  needed = bounds.pages_needed(tally.failures, options.target, risk)
+    else return "it would take more pages than can be counted"
+  also = if tally.failures == options.failures { "raise --failures, and " } else { "" }
+  "{also}raise --pages to {needed} or more"
 }
 
 // What was never observed has no estimate. Printing 0 would claim too much.
