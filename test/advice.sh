@@ -1,0 +1,20 @@
+#!/bin/sh
+# When no code can be built, doing what the message advises gets one.
+set -eu
+
+build() {
+  "$PROGRAM" --page-bits "$1" --rate "$2/$3" --weight "$4" --from 12 --pages 1 > out 2> err
+}
+
+# Takes the page size, the two halves of the rate and the weight of a shape that's too crowded.
+follow_advice() {
+  if build "$@"; then echo "$*: expected no code"; exit 1; fi
+  case $(cat err) in
+    *'larger page'*) bits=$(($1 * 2)) ;;
+    *) bits=$(($1 / 2)) ;;
+  esac
+
+  build $bits "$2" "$3" "$4" || { cat err; exit 1; }
+}
+
+follow_advice 5120 19 20 4
