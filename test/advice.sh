@@ -15,6 +15,10 @@ follow_advice() {
   esac
 
   build $bits "$2" "$3" "$4" || { cat err; exit 1; }
+  build "$1" $((2 * $2 - $3)) "$3" "$4" || { cat err; exit 1; }
+  build "$1" "$2" "$3" 2 || { cat err; exit 1; }
 }
 
 follow_advice 5120 19 20 4
+follow_advice 4352 65 68 3
+follow_advice 2496 32 39 7
