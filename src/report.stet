@@ -14,7 +14,7 @@ import ./trials { Count, Tally }
 
 pub fn no_code_found(shape: Shape) -> Text {
   rate = rate_of(shape.words, shape.layers)
-  "found no code of rate {rate} without four-cycles; try a lower rate, weight or page size"
+  "found no code of rate {rate} without four-cycles; try a lower rate or weight, or a larger page"
 }
 
 pub fn introduction(options: Options) -> Text {
