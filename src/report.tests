@@ -80,3 +80,10 @@ test "the advice names each limit that was reached, and just enough pages if no 
     expect bounds.of(Tally { pages: pages - 1, failures }, risk).high > target
   }
 }
+
+// The bound is 1.0024e-04.
+test "an undecided code's bound doesn't read as within the target" {
+  candidate = Candidate { parity_words: 9, tally: Tally { pages: 36_800 } }
+  expect verdict_table(options_with(36_800, 100, 1e-4), [candidate]).lines()[2]
+    == "   3/4    under 1.01e-04  undecided"
+}
