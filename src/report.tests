@@ -87,3 +87,33 @@ test "an undecided code's bound doesn't read as within the target" {
   expect verdict_table(options_with(36_800, 100, 1e-4), [candidate]).lines()[2]
     == "   3/4    under 1.01e-04  undecided"
 }
+
+fn numbers_in(text: Str) -> List<F64> { text.words().filter_map(word => word.to_float()) }
+
+fn expect_enclosed(rate: AboveZero) {
+  [low, high] = numbers_in(bounds_text(Bounds { low: rate, high: rate })) else panic("not a pair")
+  expect 0.99 * rate <= low <= rate <= high <= 1.0101 * rate
+  expect numbers_in(bounds_text(Bounds { low: 0.0, high: rate })) == [high]
+}
+
+test "printed bounds enclose the true ones, and are about 1% wider at most" (rate: AboveZero) {
+  expect_enclosed(rate)
+}
+
+test "and so do those around a power of ten" {
+  power = F64(10).powi(-each(1, 4, 19, 300))
+  expect_enclosed(
+    power * each(0.9989, 0.9996, 1.0 - F64.epsilon(), 1.0, 1.0 + F64.epsilon(), 1.006)
+  )
+}
+
+test "a floor's printed slopes claim no more than was shown" (thousandths: i16) {
+  (point, slope) = (Point { snr: 5, tally: Tally { pages: 9 } }, F64(thousandths) / 1000.0)
+  found = floor.Floor { start: point, end: point, fall: slope, earlier_fall: slope }
+  [at_most, at_least] = numbers_in(finding_text(:seen(found)).lines()[1]) else panic("not a pair")
+  expect slope - 0.011 < at_least <= slope <= at_most < slope + 0.011
+}
+
+test "the target is printed exactly" (target: choice.Target) {
+  expect numbers_in(verdict_table(options_with(1, 1, target), []))[0] == target
+}
