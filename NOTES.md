@@ -31,8 +31,9 @@
   rates or levels are in the run.
 - A page that the decoder gives up on is a failure, even if only its parity bits are still wrong.
 - The bit error rate counts only bits of data, so it can be blank beside a failed page.
-- If the crystal misreads too few bits for its tables to resolve, the report says "under 7.45e-09".
+- If the crystal misreads too few bits for its tables to resolve, the report says "under 7.46e-09".
 - Each code's report names only the first floor, from the noisy end.
-- Bounds are printed to three digits, rounded to the nearest. Verdicts use the unrounded ones.
+- Bounds are printed to three digits and a floor's slopes to two places, both rounded outward. The
+  target is printed exactly. Verdicts use the unrounded bounds.
 - The pages that are advised for an undecided code are just enough if no more of them fail.
 - `--threads` can only lower the number of threads, from one for each core.

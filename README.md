@@ -16,8 +16,8 @@ prints a table for each code, and ends:
        1/2        under 5.30e-05        met
        2/3        under 5.30e-05        met
        3/4        under 5.30e-05        met
-       5/6  1.08e-05 to 1.41e-04  undecided
-       8/9  2.73e-01 to 4.19e-01     missed
+       5/6  1.07e-05 to 1.42e-04  undecided
+       8/9  2.73e-01 to 4.20e-01     missed
 
     Recommended: rate 3/4: 1,728 bits of data and 576 of parity.
     Rate 5/6 might meet it. To find out, raise --pages to 141494 or more.

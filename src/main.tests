@@ -98,7 +98,7 @@ test "codes that never failed aren't recommended on too few pages" with scenario
 test "a crystal that's too clean to misread a bit gets a bound, and not a rate of zero"
     with scenarios {
   (snr, rate) =
-    each((18, "4.64e-07"), (20, "under 7.45e-09"), (22, "under 7.45e-09"), (30, "under 7.45e-09"))
+    each((18, "4.64e-07"), (20, "under 7.46e-09"), (22, "under 7.46e-09"), (30, "under 7.46e-09"))
   with_tool(() => {
     stdout = run_command("--page-bits 512 --rate 1/2 --pages 1 --from 12 --snr {snr}").stdout
     expect stdout.lines()[0]

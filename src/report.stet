@@ -20,9 +20,9 @@ pub fn no_code_found(shape: Shape) -> Text {
 pub fn introduction(options: Options) -> Text {
   raw = Crystal.new(options.snr, options.blur).raw_error_rate
   misread = if raw > least_error_rate / 2.0 {
-    scientific(raw)
+    scientific(raw, :nearest)
   } else {
-    "under {scientific(least_error_rate)}"
+    "under {scientific(least_error_rate, :up)}"
   }
 
   """
@@ -85,7 +85,8 @@ fn point_row(code: Code, point: Point) -> List<Text> {
 
   // A level with no failures gets an upper bound, and no estimate.
   claim if point.tally.failures == 0 {
-    result[4] == "-" and result[5] == "under {scientific(bounds.of(point.tally, usual_risk).high)}"
+    result[4] == "-"
+      and result[5] == "under {scientific(bounds.of(point.tally, usual_risk).high, :up)}"
   }
 
   tally = point.tally
@@ -102,15 +103,16 @@ fn point_row(code: Code, point: Point) -> List<Text> {
 
 fn finding_text(finding: Finding) -> Text {
   proved require if finding is :unseen(_, at_most) { at_most > 0.0 }
-  claim if finding is :unseen(_, at_most) { result.ends_with("under {scientific(at_most)}.") }
+  claim if finding is :unseen(_, at_most) { result.ends_with("under {scientific(at_most, :up)}.") }
 
   match finding {
     :unseen(snr, at_most) =>
-      "No floor was shown. At {snr} dB, any floor is under {scientific(at_most)}."
+      "No floor was shown. At {snr} dB, any floor is under {scientific(at_most, :up)}."
     :seen(found) => {
       level = bounds_text(bounds.of(found.end.tally, usual_risk))
+      (fall, earlier_fall) = (slope_text(found.fall, :up), slope_text(found.earlier_fall, :down))
       "Floor at {found.end.snr} dB, {level}. Since {found.start.snr} dB, failures fell by at most\n"
-        + "  {found.fall.to_fixed(1)} decades per dB, after falling by {found.earlier_fall.to_fixed(1)} or more."
+        + "  {fall} decades per dB, after falling by {earlier_fall} or more."
     }
   }
 }
@@ -132,7 +134,7 @@ fn verdict_table(options: Options, candidates: [Candidate]) -> Text {
     rows.push(["{rate_of(options.words(), each.parity_words)}", bounds_text(each.bounds), verdict])
   }
 
-  "Target: at most {scientific(options.target)} of pages fail at {options.snr} dB\n"
+  "Target: at most {scientific(options.target, :exact)} of pages fail at {options.snr} dB\n"
     + indented_table(rows)
     + "\n"
 }
@@ -188,22 +190,50 @@ fn advice_for(options: Options, tally: Tally, candidate_count: Count) -> Text {
 fn estimate(count: Int, out_of: F64) -> Text {
   proved require count >= 0, 0.5 <= out_of <= 1e40
 
-  if count == 0 { "-" } else { scientific(F64(count) / out_of) }
+  if count == 0 { "-" } else { scientific(F64(count) / out_of, :nearest) }
 }
 
 fn bounds_text(limits: Bounds) -> Text {
   proved require limits.low >= 0.0, limits.high > 0.0
 
-  if limits.low == 0.0 { return "under {scientific(limits.high)}" }
-  "{scientific(limits.low)} to {scientific(limits.high)}"
+  if limits.low == 0.0 { return "under {scientific(limits.high, :up)}" }
+  "{scientific(limits.low, :down)} to {scientific(limits.high, :up)}"
 }
+
+// Bounds are rounded outward, so that they never claim more than was shown.
+type Rounding = nearest | up | down | exact
 
 // Every rate and bound is written by this, so none is ever reported as zero.
-fn scientific(number: F64) -> Text {
+fn scientific(number: F64, rounding: Rounding) -> Text {
   proved require number > 0.0
 
-  printf.format_double(number, 'e', 2)
+  var places = 2
+  while rounding is :exact and value_of(printf.format_double(number, 'e', places)) != number {
+    places += 1
+  }
+
+  // With this many places, nothing is rounded up to the next power of ten.
+  (_, some(exponent)) = printf.format_double(number, 'e', 20).cut('e') else panic("it has an e")
+  last_place = value_of("0.01e{exponent}")
+  nearest = value_of(printf.format_double(number, 'e', places))
+  printf.format_double(nearest + last_place * correction(number, nearest, rounding), 'e', places)
 }
+
+fn slope_text(slope: F64, rounding: Rounding) -> Text {
+  nearest = value_of(slope.to_fixed(2))
+  (nearest + 0.01 * correction(slope, nearest, rounding)).to_fixed(2)
+}
+
+// What to add to the last digit of `nearest`, if it's on the wrong side of the number.
+fn correction(number: F64, nearest: F64, rounding: Rounding) -> F64 {
+  match rounding {
+    :up if nearest < number => 1.0
+    :down if nearest > number => -1.0
+    else => 0.0
+  }
+}
+
+fn value_of(digits: Str) -> F64 { digits.to_float() else panic("a finite number reads back") }
 
 fn indented_table(rows: [List<Text>]) -> Text {
   table_text = unicode.format_table(rows, rows[0].map(_ => Align.right))

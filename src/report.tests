@@ -19,9 +19,9 @@ test "a level with no failures gets a bound and no estimate" {
   ]
   expect curve_table(tiny_code(), curve).lines() == [
     "  SNR dB  pages  failed  silent  page failure rate            95% bounds  bit error rate",
-    "    5.00    100      10       2           1.00e-01  4.90e-02 to 1.76e-01        5.00e-03",
-    "    6.00  1,000       0       0                  -        under 3.68e-03               -",
-    "  No floor was shown. At 6.00 dB, any floor is under 3.68e-03.",
+    "    5.00    100      10       2           1.00e-01  4.90e-02 to 1.77e-01        5.00e-03",
+    "    6.00  1,000       0       0                  -        under 3.69e-03               -",
+    "  No floor was shown. At 6.00 dB, any floor is under 3.69e-03.",
   ]
 }
 
@@ -29,12 +29,14 @@ test "a floor is reported with its bounds and both slopes" {
   start = Point { snr: 5, tally: Tally { pages: 100, failures: 20 } }
   end = Point { snr: 6, tally: Tally { pages: 100, failures: 10 } }
   expect finding_text(:seen(floor.Floor { start, end, fall: 0.8, earlier_fall: 3.0 })).lines() == [
-    "Floor at 6.00 dB, 4.90e-02 to 1.76e-01. Since 5.00 dB, failures fell by at most",
-    "  0.8 decades per dB, after falling by 3.0 or more.",
+    "Floor at 6.00 dB, 4.90e-02 to 1.77e-01. Since 5.00 dB, failures fell by at most",
+    "  0.80 decades per dB, after falling by 3.00 or more.",
   ]
 }
 
-fn is_shown_above_zero(number: F64) -> Bool { scientific(number)[0] is '1'..='9' }
+fn is_shown_above_zero(number: F64) -> Bool {
+  Rounding.all.all(rounding => scientific(number, rounding)[0] is '1'..='9')
+}
 
 type AboveZero = F64 where 0.0 < it <= 1.0
 
