@@ -50,6 +50,12 @@ spec fn is_tally_of(options: Options, code: Code, snr: Snr, tally: Tally) -> Boo
 }
 
 fn run(options: Options) {
+  // Each code's table has every level of the sweep.
+  claim before report.curve_table(_, curve) {
+    curve.size == options.levels().size
+      and every at, level in options.levels() { curve[at].snr == level.snr }
+  }
+
   // Each code's table has that code's own counts.
   claim before report.curve_table(code, curve) {
     every point in curve { is_tally_of(options, code, point.snr, point.tally) }
