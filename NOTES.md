@@ -7,6 +7,9 @@
   less than half as fast as on some noisier stretch of the sweep, and 95% bounds that hold for all of
   its levels at once rule out that earlier slope. Each stretch spans at least 0.25 dB, so a sweep
   narrower than 0.5 dB never shows a floor.
+- Should a floor also have to be nearly flat? Here it needn't be, so a code of rate 1/6 or 1/9 can
+  get one while its failures still fall by two decades per dB, and a jump from the readings'
+  rounding can tip a close case. The alternative is a fixed limit on the slope.
 
 ## What must always hold
 1. Every page that I write satisfies all of its code's parity checks, and holds my data unchanged.
@@ -22,8 +25,9 @@
 - A rate is rounded to the nearest whole 64-bit word of parity, and a tie gets more parity. Rates
   that round to the same code are tried once, and the report gives the true rate.
 - A code needs at least three words of parity, at least as many as its weight, and one word of data.
-- Pages are 256 to 32,768 bits and weights are 2 to 8, so that building a code takes seconds at
-  most. The signal-to-noise ratio is 0 to 30 dB, in hundredths, and blur is 0 to 0.25.
+- Pages are 256 to 32,768 bits and weights are 2 to 8, so that building a code takes seconds, and
+  giving up on one well under a minute. The signal-to-noise ratio is 0 to 30 dB, in hundredths, and
+  blur is 0 to 0.25.
 - If any candidate can't be built without four-cycles in 20 attempts, the run is refused before
   anything is measured.
 - The crystal's own level is always added to the sweep, even if it's outside `--from` and `--to`.

@@ -43,8 +43,9 @@ recommended, 2 for options that can't be used, and 3 if the report couldn't be w
 - **Bounds** on the page failure rate are exact (Clopper-Pearson), and allow for a level's stopping
   early. The verdicts use wider ones, which hold for all the candidates at once. Bit errors come in
   clumps, so their rate is only an estimate, but it can't be above the page failure rate.
-- **A floor** is reported where failures clearly stop falling steeply. Otherwise the report gives
-  an upper bound, at the sweep's cleanest level.
+- **A floor** is reported where failures clearly stop falling steeply, judged over stretches of at
+  least 0.25 dB by bounds that hold for the whole sweep. Otherwise the report gives an upper bound,
+  at the sweep's cleanest level.
 
 ## How far to trust it
 Proved, of codes and pages:
@@ -92,6 +93,7 @@ Only tested:
 - The bounds match published values, and keep their stated confidence when a level stops early.
 - The builder finds codes of the weight that you asked for, with the same shifts as a plain search.
 - The sweep has each step from `--from` to `--to`, and each level's seed depends on yours.
-- The count of six-cycles, and finding floors.
+- The count of six-cycles, and finding floors, including how seldom a false one is reported.
 - The rest of the report: the estimates and bounds beside nonzero counts, the table of verdicts, the
-  advice, the columns, and that a number above zero is never rounded to zero in print.
+  advice, the columns, that each table is written out, that bounds are rounded outward, and that a
+  number above zero is never rounded to zero in print.
