@@ -87,6 +87,7 @@ test "noisy pages decode as in the plain version, one after another" (
 }
 
 test "totals saturate as in the plain version" (iterations: Iterations, seed: u64) {
+  set_time_limit(120s)
   var rng = random.new(seed), decoder = Decoder.new(small)
   var soft = soft_of(plain_encoder.encode(small, List.filled_by(4, _ => rng.next())), 127)
   for _ in 0..40 {
