@@ -1,15 +1,7 @@
 # Notes
 
 ## Open questions
-- SPEC.md doesn't say at what noise, or for which error rate, the target has to be met. Here it's
-  the share of pages that fail, at the one noise level that the designer gives for the crystal.
-- It doesn't say how steep "steeply" is. Here a floor is where the failures that were seen fall
-  less than half as fast as on some noisier stretch of the sweep, and 95% bounds that hold for all of
-  its levels at once rule out that earlier slope. Each stretch spans at least 0.25 dB, so a sweep
-  narrower than 0.5 dB never shows a floor.
-- Should a floor also have to be nearly flat? Here it needn't be, so a code of rate 1/6 or 1/9 can
-  get one while its failures still fall by two decades per dB, and a jump from the readings'
-  rounding can tip a close case. The alternative is a fixed limit on the slope.
+None.
 
 ## What must always hold
 1. Every page that I write satisfies all of its code's parity checks, and holds my data unchanged.
@@ -20,24 +12,39 @@
 5. One seed gives me the same counts on any number of threads.
 6. I'm only recommended a code that's shown to meet my target, and no leaner one was shown to.
 7. A rate or a floor that's too rare to observe gets an upper bound, and is never reported as zero.
+8. I can check any measured row of a search: an ordinary run with that rate, weight and level, that
+   round's limits and my other options gives the same code and the same counts, on any number of
+   threads.
+9. A search only recommends a code that's shown to meet my target, after trying every leaner
+   candidate and finding none that is.
+10. The margin never includes or passes over a step that wasn't shown to meet the target.
 
 ## Other rules that a user would notice
+- The target is the share of pages that fail at `--snr`.
+- A floor is where the failures that were seen fall less than half as fast as on some noisier stretch
+  of the sweep, and 95% bounds that hold for all of its levels at once rule out that earlier slope.
+  It needn't be flat. Each stretch spans at least 0.25 dB, so a sweep narrower than 0.5 dB never
+  shows a floor.
 - A rate is rounded to the nearest whole 64-bit word of parity, and a tie gets more parity. Rates
   that round to the same code are tried once, and the report gives the true rate.
 - A code needs at least three words of parity, at least as many as its weight, and one word of data.
 - Pages are 256 to 32,768 bits and weights are 2 to 8, so that building a code takes seconds, and
   giving up on one well under a minute. The signal-to-noise ratio is 0 to 30 dB, in hundredths, and
   blur is 0 to 0.25.
-- If any candidate can't be built without four-cycles in 20 attempts, the run is refused before
-  anything is measured.
+- If any candidate can't be built without four-cycles in 20 attempts, an ordinary run is refused
+  before anything is measured. A search gives it a row that says "no code", and goes on.
 - The crystal's own level is always added to the sweep, even if it's outside `--from` and `--to`.
 - A code depends only on the seed and its shape, and a level's counts don't depend on which other
   rates or levels are in the run.
 - A page that the decoder gives up on is a failure, even if only its parity bits are still wrong.
 - The bit error rate counts only bits of data, so it can be blank beside a failed page.
 - If the crystal misreads too few bits for its tables to resolve, the report says "under 7.46e-09".
-- Each code's report names only the first floor, from the noisy end.
+- Each code's report names only the first floor, from the noisy end. A search says nothing of floors.
 - Bounds are printed to three digits and a floor's slopes to two places, both rounded outward. The
   target is printed exactly. Verdicts use the unrounded bounds.
 - The pages that are advised for an undecided code are just enough if no more of them fail.
 - `--threads` can only lower the number of threads, from one for each core.
+- In a search's later rounds, a limit that would pass 2^63 - 1 stays there. That's the most that an
+  ordinary run accepts, and can't be reached.
+- If a target needs more than 2^63 - 1 clean pages, a search is refused with no `--pages` to name.
+- A search gives no advice about undecided candidates, even when it recommends nothing.
