@@ -39,6 +39,14 @@ test "the sweep has each step that fits, and the crystal's own level once" with 
   })
 }
 
+test "a sweep that's left to its defaults has weight 4, and runs from 6 to 12 dB by halves"
+    with scenarios {
+  with_tool(() => {
+    study = "--page-bits 512 --rate 1/2 --pages 5"
+    expect run_command(study) == run_command("{study} --weight 4 --from 6 --to 12 --step 0.5")
+  })
+}
+
 test "a point's counts depend on the seed, but not on what else is in the run" with scenarios {
   with_tool(() => {
     alone = sweep_rows("--rate 1/2 --from 6 --to 6 --snr 6")
@@ -115,6 +123,8 @@ test "options that can't work are refused" with scenarios {
     ("--blur 0.3", "has to be from 0 to 0.25"),
     ("--step 0", "has to be from 0.01 to 30 dB"),
     ("--from 9 --to 8", "--from is above --to"),
+    ("--from 12.01", "--from is above --to"),
+    ("--to 5.99", "--from is above --to"),
     ("--pages 0", "has to be at least 1"),
     ("--threads 0", "has to be at least 1"),
     ("--target 0", "has to be above 0 and below 1"),

@@ -24,17 +24,17 @@ pub data Options {
   target: Target = 1e-4,       // the largest share of pages that may fail in your crystal
   rates: List<Rate>,           // a rate to try, in place of 1/2 2/3 3/4 5/6 8/9
   page_bits: PageBits = 2304,  // the size of a page, with its parity
-  weight: Weight = 4,          // how many checks cover each bit of data
-  from: Snr = 6,               // the sweep's noisiest level
-  to: Snr = 12,                // the sweep's cleanest level
-  step: Step = 0.5,            // the gap between its levels
+  weight: Weight? = none,      // how many checks cover each bit of data (4 by default)
+  from: Snr? = none,           // the sweep's noisiest level (6.00 by default)
+  to: Snr? = none,             // the sweep's cleanest level (12.00 by default)
+  step: Step? = none,          // the gap between its levels (0.50 by default)
   pages: Count = 100_000,      // pages to try for each code at each level
   failures: Count = 100,       // end a level early at this many failures
   iterations: Count = 20,      // the decoder gives up after this many
   threads: Count?,             // use at most this many threads (one for each core by default)
   seed: u64 = 1,               // settles the codes, the pages and the noise
   shifts: Bool,                // print each code's circulant shifts
-} where from <= to, "--from is above --to"
+} where (from else default_from) <= (to else default_to), "--from is above --to"
 
 pub Options is cli.Cli {
   snr as "--snr DB",
@@ -47,6 +47,11 @@ pub Options is cli.Cli {
 // The options can't be used together.
 pub data Unusable { message: Text }
 
+const default_weight: Weight = 4
+const default_from: Snr = 6
+const default_to: Snr = 12
+const default_step: Step = 0.5
+
 const default_rates = [
   Rate { data: 1, total: 2 },
   Rate { data: 2, total: 3 },
@@ -56,6 +61,7 @@ const default_rates = [
 ]
 
 pub fn Options.words(self) -> Size { @page_bits / word_bits }
+pub fn Options.sweep_weight(self) -> Size { @weight else default_weight }
 
 pub fn Options.effort(self) -> Effort {
   Effort { pages: @pages, failures: @failures, iterations: @iterations }
@@ -66,8 +72,9 @@ pub fn Options.levels(self) -> List<Level> {
   claim any level in result { level.snr == @snr }
   claim every level in result { identical(level.crystal, Crystal.new(level.snr, @blur)) }
 
+  (from, to, step) = (@from else default_from, @to else default_to, @step else default_step)
   var snrs: List<Snr> = [@snr]
-  for steps in 0..=(@to - @from).units / @step.units { snrs.push_unique(@from + @step * steps) }
+  for steps in 0..=(to - from).units / step.units { snrs.push_unique(from + step * steps) }
   parallel.map(snrs.sorted(), snr => Level { snr, crystal: Crystal.new(snr, @blur) })
 }
 
@@ -75,7 +82,7 @@ pub fn Options.levels(self) -> List<Level> {
 pub fn Options.shapes(self) -> List<Shape> {
   claim if succeeds {
     every shape in result {
-      shape.words * word_bits == @page_bits and shape.weight == @weight
+      shape.words * word_bits == @page_bits and shape.weight == @sweep_weight()
     }
   }
 
@@ -95,14 +102,14 @@ pub fn Options.shapes(self) -> List<Shape> {
 
   rates = if @rates.is_empty() { default_rates[..] } else { @rates[..] }
   var shapes = List<Shape>()
-  for rate in rates { shapes.push_unique(@shape_at(rate)) }
+  for rate in rates { shapes.push_unique(@shape_at(rate, @sweep_weight())) }
   shapes.sorted_by(shape => -shape.layers)
 }
 
-fn Options.shape_at(self, rate: Rate) -> Shape {
+fn Options.shape_at(self, rate: Rate, weight: Size) -> Shape {
   words = @words()
   layers = rate.parity_words(words)
-  needed = max(min_layers, @weight)
+  needed = max(min_layers, weight)
   if layers >= words {
     fail Unusable { message: "rate {rate} leaves no data in a page of {@page_bits} bits" }
   }
@@ -110,9 +117,9 @@ fn Options.shape_at(self, rate: Rate) -> Shape {
   if layers < needed {
     fail Unusable {
       message: "rate {rate} leaves {layers * word_bits} of {@page_bits} bits for parity, "
-        + "and a code of weight {@weight} needs {needed * word_bits}",
+        + "and a code of weight {weight} needs {needed * word_bits}",
     }
   }
 
-  Shape { words, layers, weight: @weight }
+  Shape { words, layers, weight }
 }

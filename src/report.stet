@@ -25,9 +25,10 @@ pub fn introduction(options: Options) -> Text {
     "under {scientific(least_error_rate, :up)}"
   }
 
+  weight = options.sweep_weight()
   """
     Crystal: {options.snr} dB with blur {options.blur}, so {misread} of its bits are misread
-    Codes: {options.page_bits.with_commas()} bits, weight {options.weight}, seed {options.seed}
+    Codes: {options.page_bits.with_commas()} bits, weight {weight}, seed {options.seed}
     Decoder: layered min-sum, up to {options.iterations.with_noun("iteration", "iterations")}
     "Silent" failures are wrong codewords that the decoder called good.
 
