@@ -106,7 +106,7 @@ pub fn Options.shapes(self) -> List<Shape> {
   shapes.sorted_by(shape => -shape.layers)
 }
 
-fn Options.shape_at(self, rate: Rate, weight: Size) -> Shape {
+pub fn Options.shape_at(self, rate: Rate, weight: Size) -> Shape {
   words = @words()
   layers = rate.parity_words(words)
   needed = max(min_layers, weight)
