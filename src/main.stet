@@ -10,12 +10,9 @@ import system
 import ./builder
 import ./choice { Candidate }
 import ./code { Code, word_bits }
-import ./crystal { Crystal, Snr }
-import ./experiment { Experiment }
 import ./options { Options, Unusable }
 import ./report
 import ./sweep
-import ./trials { Effort, Tally }
 
 // No rate is written in a way that could give zero.
 claim never uses printf.format_double except [report.scientific]
@@ -33,22 +30,6 @@ fn build_candidates(options: Options) -> List<Code> {
   })
 }
 
-// Whether these are the counts that the options call for, for this code at this level.
-spec fn is_tally_of(options: Options, code: Code, snr: Snr, tally: Tally) -> Bool {
-  effort = Effort {
-    pages: options.pages,
-    failures: options.failures,
-    iterations: options.iterations,
-  }
-
-  Experiment {
-    code,
-    crystal: Crystal.new(snr, options.blur),
-    iterations: options.iterations,
-    seed: sweep.seed_for(code, snr, options.seed),
-  }.is_measured(effort, 0, tally)
-}
-
 fn run(options: Options) {
   // Each code's table has every level of the sweep.
   claim before report.curve_table(_, curve) {
@@ -58,7 +39,7 @@ fn run(options: Options) {
 
   // Each code's table has that code's own counts.
   claim before report.curve_table(code, curve) {
-    every point in curve { is_tally_of(options, code, point.snr, point.tally) }
+    every point in curve { options.is_tally_of(code, point.snr, point.tally) }
   }
 
   // The conclusion is drawn from every code's counts at the crystal's own level.
@@ -68,7 +49,7 @@ fn run(options: Options) {
       and candidates.size == codes.size
       and every at, code in codes {
         candidates[at].parity_words == code.parity_words()
-          and is_tally_of(options, code, options.snr, candidates[at].tally)
+          and options.is_tally_of(code, options.snr, candidates[at].tally)
       }
   }
 
@@ -88,7 +69,7 @@ fn run(options: Options) {
   for at, code in codes {
     invariant candidates.size == at and every done, each in candidates {
       each.parity_words == codes[done].parity_words()
-        and is_tally_of(options, codes[done], options.snr, each.tally)
+        and options.is_tally_of(codes[done], options.snr, each.tally)
     }
 
     io.write_stdout("\n" + report.code_heading(code))

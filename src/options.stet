@@ -3,11 +3,12 @@ import cli
 import parallel
 import ./builder { Shape }
 import ./choice { Target }
-import ./code { min_layers, word_bits }
+import ./code { Code, min_layers, word_bits }
 import ./crystal { Blur, Crystal, Decibels, Snr }
+import ./experiment { Experiment }
 import ./rate { Rate }
 import ./sweep { Level }
-import ./trials { Count, Effort }
+import ./trials { Count, Effort, Tally }
 
 // The time that it takes to build a code grows with the square of each of these two.
 type PageBits = Int
@@ -65,6 +66,17 @@ pub fn Options.sweep_weight(self) -> Size { @weight else default_weight }
 
 pub fn Options.effort(self) -> Effort {
   Effort { pages: @pages, failures: @failures, iterations: @iterations }
+}
+
+// Whether these are the counts that the options call for, for this code at this level.
+pub spec fn Options.is_tally_of(self, code: Code, snr: Snr, tally: Tally) -> Bool {
+  effort = Effort { pages: @pages, failures: @failures, iterations: @iterations }
+  Experiment {
+    code,
+    crystal: Crystal.new(snr, @blur),
+    iterations: @iterations,
+    seed: sweep.seed_for(code, snr, @seed),
+  }.is_measured(effort, 0, tally)
 }
 
 // Returns the sweep's levels from the noisiest to the cleanest. The crystal's own is always one.
