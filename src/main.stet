@@ -8,10 +8,13 @@ import parallel
 import printf
 import system
 import ./builder
+import ./candidates
 import ./choice { Candidate }
 import ./code { Code, word_bits }
 import ./options { Options, Unusable }
 import ./report
+import ./rounds
+import ./search
 import ./sweep
 
 // No rate is written in a way that could give zero.
@@ -30,7 +33,7 @@ fn build_candidates(options: Options) -> List<Code> {
   })
 }
 
-fn run(options: Options) {
+fn run_sweep(options: Options) {
   // Each code's table has every level of the sweep.
   claim before report.curve_table(_, curve) {
     curve.size == options.levels().size
@@ -59,7 +62,6 @@ fn run(options: Options) {
       and out.ends_with(conclusion)
   }
 
-  if options.threads is some(count) { cores.at_most(count) }
   codes = build_candidates(options)
   levels = options.levels()
 
@@ -81,6 +83,29 @@ fn run(options: Options) {
   }
 
   io.write_stdout("\n" + report.conclusion(options, candidates))
+}
+
+fn run_search(options: Options) {
+  shapes = candidates.list(options)
+  least = rounds.least_pages(options.target, shapes.size)
+  if not (least is some(pages) and options.pages >= pages) {
+    fail Unusable { message: report.too_few_pages(least) }
+  }
+
+  io.write_stdout(report.search_introduction(options, shapes.size))
+  attempts = search.try_candidates(options, shapes)
+  io.write_stdout("\n" + report.search_table(options, attempts))
+  best = search.recommended(attempts, options.target)?.shape
+  io.write_stdout("\n" + report.search_recommendation(best))
+
+  shape = best else return
+  code = builder.build(shape, options.seed) else panic("the search built it")
+  if options.shifts { io.write_stdout(report.shift_table(code)) }
+}
+
+fn run(options: Options) {
+  if options.threads is some(count) { cores.at_most(count) }
+  if options.search { run_search(options) } else { run_sweep(options) }
 }
 
 fn main() -> u8 {

@@ -131,6 +131,15 @@ test "options that can't work are refused" with scenarios {
     ("--weight 1", "has to be from 2 to 8"),
     ("--rate 1/100", "rate 1/100 leaves no data in a page of 2304 bits"),
     ("--rate 11/12", "leaves 192 of 2304 bits for parity, and a code of weight 4 needs 256"),
+    ("--search --from 6", "--from can't be used with --search"),
+    ("--search --from 13", "--from can't be used with --search"),
+    ("--search --to 12", "--to can't be used with --search"),
+    ("--search --to 5", "--to can't be used with --search"),
+    ("--search --page-bits 256 --weight 4", "the search has no candidate"),
+    ("--search --rate 1/2 --rate 17/18", "rate 17/18 leaves 128 of 2304 bits for parity"),
+    ("--search --target 1e-7", "raise --pages to 935184 or more"),
+    ("--search --target 1e-7 --pages 935183", "raise --pages to 935184 or more"),
+    ("--search --target 1e-19 --pages 9223372036854775807", "more pages than can be counted"),
   )
   with_tool(() => {
     outcome = run_command(arguments)
@@ -140,8 +149,9 @@ test "options that can't work are refused" with scenarios {
 }
 
 test "a reader that goes away is reported as lost output" with scenarios {
+  mode = each("", "--search")
   with_tool(() => {
-    process = start_command("--page-bits 512 --rate 1/2")
+    process = start_command("--page-bits 512 --rate 1/2 {mode}")
     process.close_output()
     expect process.wait_for_exit(1m) == 3
   })
@@ -177,5 +187,45 @@ test "each number gives a full report at both ends of what's accepted" with scen
       outcome = run_command("--page-bits 640 --rate 1/5 {levels} {option} {value}")
       expect outcome.exit_code == 0 and outcome.stderr == "" and outcome.stdout.contains("Target:")
     }
+  })
+}
+
+fn search_report(arguments: Str) -> Text {
+  outcome = run_command("--search {arguments}")
+  expect outcome.exit_code == 0 and outcome.stderr == ""
+  outcome.stdout
+}
+
+test "a search in which nothing meets the target tries every candidate, and says so"
+    with scenarios {
+  with_tool(() => {
+    expect search_report("--page-bits 384 --snr 2") == """
+      Crystal: 2.00 dB with blur 0.05, so 2.67e-01 of its bits are misread
+      Search: 6 candidates of 384 bits, seed 1
+      Decoder: layered min-sum, up to 20 iterations
+      "Silent" failures are wrong codewords that the decoder called good.
+
+      Target: at most 1.00e-04 of pages fail at 2.00 dB
+        rate  weight  pages  failed  silent      joint 95% bounds  target
+         1/2       3    100     100       0  9.36e-01 to 1.00e+00  missed
+         1/3       3    100     100       0  9.36e-01 to 1.00e+00  missed
+         1/3       4    100     100       0  9.36e-01 to 1.00e+00  missed
+         1/6       3    100     100       0  9.36e-01 to 1.00e+00  missed
+         1/6       4    100     100       0  9.36e-01 to 1.00e+00  missed
+         1/6       5    101     100       0  9.15e-01 to 1.00e+00  missed
+
+      No code was shown to meet the target.
+
+      """
+  })
+}
+
+test "the least --pages that a refusal names is enough for a code that never fails" with scenarios {
+  with_tool(() => {
+    study = "--page-bits 256 --snr 20 --step 30 --target 0.02"
+    expect run_command("--search {study} --pages 2").stderr.contains("--pages to 3 or more")
+    text = search_report("{study} --pages 3")
+    expect text.contains("Search: 1 candidate of 256 bits, seed 1\n")
+    expect text.contains("Recommended: rate 1/4: 64 bits of data and 192 of parity, weight 3.\n")
   })
 }

@@ -35,7 +35,11 @@ pub data Options {
   threads: Count?,             // use at most this many threads (one for each core by default)
   seed: u64 = 1,               // settles the codes, the pages and the noise
   shifts: Bool,                // print each code's circulant shifts
-} where (from else default_from) <= (to else default_to), "--from is above --to"
+  search: Bool,                // find the leanest code and its margin, in place of the sweep
+}
+  where not search or from is none, "--from can't be used with --search, which has no sweep",
+    not search or to is none, "--to can't be used with --search, which has no sweep",
+    (from else default_from) <= (to else default_to), "--from is above --to"
 
 pub Options is cli.Cli {
   snr as "--snr DB",

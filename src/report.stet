@@ -3,21 +3,40 @@ import printf
 import unicode { Align }
 import ./bounds { Bounds, usual_risk }
 import ./builder { Shape }
-import ./choice { Candidate, Verdict }
+import ./choice { Candidate, Target, Verdict }
 import ./code { Code, word_bits }
 import ./crystal { Crystal, least_error_rate }
 import ./cycles
 import ./floor { Curve, Finding, Point }
 import ./options { Options }
 import ./rate { Rate }
+import ./rounds { Measurement }
+import ./search { Attempt }
 import ./trials { Count, Tally }
+
+const nothing_met = "No code was shown to meet the target.\n"
+const uncountable = "it would take more pages than can be counted"
 
 pub fn no_code_found(shape: Shape) -> Text {
   rate = rate_of(shape.words, shape.layers)
   "found no code of rate {rate} without four-cycles; try a lower rate or weight, or a larger page"
 }
 
+pub fn too_few_pages(least: Int?) -> Text {
+  advice = if least is some(pages) { "raise --pages to {pages} or more" } else { uncountable }
+  "the search couldn't meet the target even with no failures; {advice}"
+}
+
 pub fn introduction(options: Options) -> Text {
+  preamble(options, "Codes: {bits(options.words())} bits, weight {options.sweep_weight()}")
+}
+
+pub fn search_introduction(options: Options, candidate_count: Size) -> Text {
+  count = candidate_count.with_noun("candidate")
+  preamble(options, "Search: {count} of {bits(options.words())} bits")
+}
+
+fn preamble(options: Options, codes: Str) -> Text {
   raw = Crystal.new(options.snr, options.blur).raw_error_rate
   misread = if raw > least_error_rate / 2.0 {
     scientific(raw, :nearest)
@@ -25,10 +44,9 @@ pub fn introduction(options: Options) -> Text {
     "under {scientific(least_error_rate, :up)}"
   }
 
-  weight = options.sweep_weight()
   """
     Crystal: {options.snr} dB with blur {options.blur}, so {misread} of its bits are misread
-    Codes: {options.page_bits.with_commas()} bits, weight {weight}, seed {options.seed}
+    {codes}, seed {options.seed}
     Decoder: layered min-sum, up to {options.iterations.with_noun("iteration", "iterations")}
     "Silent" failures are wrong codewords that the decoder called good.
 
@@ -135,9 +153,11 @@ fn verdict_table(options: Options, candidates: [Candidate]) -> Text {
     rows.push(["{rate_of(options.words(), each.parity_words)}", bounds_text(each.bounds), verdict])
   }
 
+  target_line(options) + indented_table(rows) + "\n"
+}
+
+fn target_line(options: Options) -> Text {
   "Target: at most {scientific(options.target, :exact)} of pages fail at {options.snr} dB\n"
-    + indented_table(rows)
-    + "\n"
 }
 
 fn recommendation(words: Size, best: Size?) -> Text {
@@ -152,7 +172,7 @@ fn recommendation(words: Size, best: Size?) -> Text {
 
   match best {
     some(parity_words) => "Recommended: rate {describe(words, parity_words)}.\n"
-    none => "No code was shown to meet the target.\n"
+    none => nothing_met
   }
 }
 
@@ -181,10 +201,51 @@ table verdict_text(verdict: Verdict) -> Str {
 fn advice_for(options: Options, tally: Tally, candidate_count: Count) -> Text {
   if tally.pages < options.pages { return "raise --failures" }
   risk = bounds.risk_for_each(candidate_count)
-  needed = bounds.pages_needed(tally.failures, options.target, risk)
-    else return "it would take more pages than can be counted"
+  needed = bounds.pages_needed(tally.failures, options.target, risk) else return uncountable
   also = if tally.failures == options.failures { "raise --failures, and " } else { "" }
   "{also}raise --pages to {needed} or more"
+}
+
+const measurement_headings: List<Text> = ["pages", "failed", "silent", "joint 95% bounds", "target"]
+
+pub fn search_table(options: Options, attempts: [Attempt]) -> Text {
+  var rows: List<List<Text>> = [["rate", "weight"] + measurement_headings]
+  for attempt in attempts { rows.push(attempt_row(attempt, options.target)) }
+  target_line(options) + indented_table(rows)
+}
+
+fn attempt_row(attempt: Attempt, target: Target) -> List<Text> {
+  shape = attempt.shape
+  cells: List<Text> = match attempt.measurement {
+    some(found) => measurement_cells(found, target)
+    none => ["-", "-", "-", "-", "no code"]
+  }
+
+  ["{rate_of(shape.words, shape.layers)}", "{shape.weight}"] + cells
+}
+
+fn measurement_cells(found: Measurement, target: Target) -> List<Text> {
+  [
+    found.tally.pages.with_commas(),
+    found.tally.failures.with_commas(),
+    found.tally.wrong_codewords.with_commas(),
+    bounds_text(found.bounds),
+    verdict_text(choice.verdict(found.bounds, target)),
+  ]
+}
+
+pub fn search_recommendation(best: Shape?) -> Text {
+  claim if best is some(Shape { words, layers, weight }) {
+    result
+      == "Recommended: rate {Rate { data: words - layers, total: words }}: "
+        + "{((words - layers) * 64).with_commas()} bits of data "
+        + "and {(layers * 64).with_commas()} of parity, weight {weight}.\n"
+  } else {
+    result.starts_with("No code")
+  }
+
+  shape = best else return nothing_met
+  "Recommended: rate {describe(shape.words, shape.layers)}, weight {shape.weight}.\n"
 }
 
 // What was never observed has no estimate. Printing 0 would claim too much.

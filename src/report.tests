@@ -50,7 +50,7 @@ test "and nor is the least float, or the bound after the most pages" {
 }
 
 fn options_with(pages: Count, failures: Count, target: choice.Target) -> Options {
-  Options { pages, failures, target, rates: [], threads: none, shifts: false }
+  Options { pages, failures, target, rates: [], threads: none, shifts: false, search: false }
 }
 
 // Two failures in 36,887 pages would leave a bound of nearly twice the target.
