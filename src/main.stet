@@ -11,6 +11,7 @@ import ./builder
 import ./candidates
 import ./choice { Candidate }
 import ./code { Code, word_bits }
+import ./margin
 import ./options { Options, Unusable }
 import ./report
 import ./rounds
@@ -101,6 +102,7 @@ fn run_search(options: Options) {
   shape = best else return
   code = builder.build(shape, options.seed) else panic("the search built it")
   if options.shifts { io.write_stdout(report.shift_table(code)) }
+  io.write_stdout("\n" + report.margin_section(options, margin.measure(options, code, shapes.size)))
 }
 
 fn run(options: Options) {

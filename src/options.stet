@@ -15,7 +15,7 @@ type PageBits = Int
   where 256 <= it <= 32_768 and it % word_bits == 0, "has to be a multiple of 64, from 256 to 32768"
 
 type Weight = Int where 2 <= it <= 8, "has to be from 2 to 8"
-type Step = Decibels where 0 < it <= 30, "has to be from 0.01 to 30 dB"
+pub type Step = Decibels where 0 < it <= 30, "has to be from 0.01 to 30 dB"
 
 // Builds quasi-cyclic LDPC codes, measures how often they fail in a simulated holographic crystal,
 // and recommends the leanest one that's shown to meet a target.
@@ -57,6 +57,8 @@ const default_from: Snr = 6
 const default_to: Snr = 12
 const default_step: Step = 0.5
 
+const default_margin_step: Step = 0.1
+
 const default_rates = [
   Rate { data: 1, total: 2 },
   Rate { data: 2, total: 3 },
@@ -67,6 +69,7 @@ const default_rates = [
 
 pub fn Options.words(self) -> Size { @page_bits / word_bits }
 pub fn Options.sweep_weight(self) -> Size { @weight else default_weight }
+pub fn Options.margin_step(self) -> Step { @step else default_margin_step }
 
 pub fn Options.effort(self) -> Effort {
   Effort { pages: @pages, failures: @failures, iterations: @iterations }

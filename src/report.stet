@@ -8,6 +8,7 @@ import ./code { Code, word_bits }
 import ./crystal { Crystal, least_error_rate }
 import ./cycles
 import ./floor { Curve, Finding, Point }
+import ./margin { Margin }
 import ./options { Options }
 import ./rate { Rate }
 import ./rounds { Measurement }
@@ -246,6 +247,18 @@ pub fn search_recommendation(best: Shape?) -> Text {
 
   shape = best else return nothing_met
   "Recommended: rate {describe(shape.words, shape.layers)}, weight {shape.weight}.\n"
+}
+
+pub fn margin_section(options: Options, margin: Margin) -> Text {
+  heading = "Margin: {options.snr - margin.down_to} dB, down to {margin.down_to} dB\n"
+  if margin.steps.is_empty() { return heading }
+
+  var rows: List<List<Text>> = [["SNR dB"] + measurement_headings]
+  for step in margin.steps {
+    rows.push(["{step.snr}"] + measurement_cells(step, options.target))
+  }
+
+  heading + indented_table(rows)
 }
 
 // What was never observed has no estimate. Printing 0 would claim too much.
