@@ -229,3 +229,30 @@ test "the least --pages that a refusal names is enough for a code that never fai
     expect text.contains("Recommended: rate 1/4: 64 bits of data and 192 of parity, weight 3.\n")
   })
 }
+
+test "each number gives a search's full report at both ends of what's accepted" with scenarios {
+  most = "{Int.max_value()}"
+  arguments = each(
+    "--pages 1",
+    "--pages {most} --snr 0",
+    "--failures 1",
+    "--failures {most}",
+    "--iterations 1",
+    "--iterations {most} --snr 30 --step 16",
+    "--threads {most}",
+    "--seed {u64.max_value()}",
+    "--target 0.9999999999999999",
+    "--snr 0",
+    "--snr 30 --step 30",
+    "--blur 0",
+    "--blur 0.25",
+    "--weight 2",
+    "--weight 8 --page-bits 576",
+  )
+  with_tool(() => {
+    study = "--page-bits 256 --pages 3 --failures 3 --target 0.3 --step 6"
+    text = search_report("{study} {arguments}")
+    expect text.contains("\nMargin: ") == text.contains("\nRecommended: ")
+    expect text.contains("\nMargin: ") != text.ends_with("No code was shown to meet the target.\n")
+  })
+}

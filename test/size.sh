@@ -8,3 +8,7 @@ grep -F 'Recommended: rate 3/4' out
 
 "$PROGRAM" --rate 1/2 --page-bits 32768 --snr 8 --from 8 --to 8 --pages 200 --target 0.1 > out
 grep -F 'Recommended: rate 1/2: 16,384 bits of data' out
+
+"$PROGRAM" --search --page-bits 32768 --snr 13 --pages 200 --target 0.01 > out
+grep -F 'Search: 1,524 candidates of 32,768 bits' out
+grep -F 'Margin: ' out
