@@ -29,6 +29,11 @@ fn build_candidates(options: Options) -> List<Code> {
     }
   }
 
+  // A search builds its codes by the same call, so an ordinary run can check its rows.
+  claim if succeeds {
+    every at, code in result { builder.build(options.shapes()[at], options.seed) == code }
+  }
+
   parallel.map(options.shapes(), shape => {
     builder.build(shape, options.seed) else fail Unusable { message: report.no_code_found(shape) }
   })
@@ -87,6 +92,32 @@ fn run_sweep(options: Options) {
 }
 
 fn run_search(options: Options) {
+  // Nothing is printed before a refusal.
+  claim if fails Unusable(_) { io.write_stdout never called }
+
+  // Each row has an ordinary run's code and counts, and bounds that allow for every candidate.
+  claim before report.search_table(given, attempts) {
+    identical(given, options)
+      and last candidates.list(options) returned shapes
+      and every each in attempts { each.is_of(options, shapes.size) }
+  }
+
+  // The recommendation is drawn from those rows.
+  claim before report.search_recommendation(best) {
+    any report.search_table(_, attempts) returned _ { search.supports(options, attempts, best) }
+  }
+
+  // The margin is the recommended code's.
+  claim before report.margin_section(given, found) {
+    identical(given, options)
+      and last candidates.list(options) returned shapes
+      and any report.search_recommendation(best) returned _ {
+        best is some(shape)
+          and builder.build(shape, options.seed) is some(code)
+          and found.is_of(options, code, shapes.size)
+      }
+  }
+
   shapes = candidates.list(options)
   least = rounds.least_pages(options.target, shapes.size)
   if not (least is some(pages) and options.pages >= pages) {

@@ -126,6 +126,12 @@ pub fn Options.shapes(self) -> List<Shape> {
 }
 
 pub fn Options.shape_at(self, rate: Rate, weight: Size) -> Shape {
+  claim if succeeds {
+    every parity: Int {
+      rate.rounds_to(parity, @words()) == (parity == result.layers)
+    }
+  }
+
   words = @words()
   layers = rate.parity_words(words)
   needed = max(min_layers, weight)

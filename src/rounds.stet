@@ -12,6 +12,7 @@ const scales = [1, 10, 100]
 
 // The last round at one level.
 pub data Measurement { snr: Snr, tally: Tally, bounds: Bounds }
+  where tally.pages > 0, bounds.low >= 0.0, bounds.high > 0.0
 
 pub fn Measurement.meets(self, target: Target) -> Bool {
   claim result == (@bounds.high <= target)

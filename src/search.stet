@@ -1,6 +1,7 @@
 // Searches for the leanest code that's shown to meet the target.
 import parallel
 import ./builder { Shape }
+import ./candidates { is_candidate }
 import ./choice { Target }
 import ./code { min_layers }
 import ./options { Options }
@@ -25,6 +26,24 @@ pub spec fn Attempt.is_of(self, options: Options, candidate_count: Size) -> Bool
   }
 }
 
+// Whether `best` met the target, and every leaner candidate was tried and didn't. With no best,
+// that goes for all the candidates.
+pub spec fn supports(options: Options, attempts: [Attempt], best: Shape?) -> Bool {
+  is_met = if best is some(chosen) {
+    any each in attempts { each.shape == chosen and each.meets(options.target) }
+  } else {
+    true
+  }
+
+  is_met and every shape: Shape {
+    is_leaner = if best is some(chosen) { shape.layers < chosen.layers } else { true }
+    if is_leaner and is_candidate(options, shape) {
+      (any each in attempts { each.shape == shape })
+        and every each in attempts { each.shape != shape or not each.meets(options.target) }
+    }
+  }
+}
+
 // Tries a rate at a time, from the leanest, until some weight meets the target.
 pub fn try_candidates(options: Options, shapes: [Shape]) -> List<Attempt> {
   require shapes.all(shape => shape.words == options.words())
@@ -39,8 +58,26 @@ pub fn try_candidates(options: Options, shapes: [Shape]) -> List<Attempt> {
 
   var attempts = List<Attempt>()
   for layers in min_layers..options.words() {
+    invariant every each in attempts {
+      each.shape.layers < layers and not each.meets(options.target)
+    }
+
+    invariant every shape in shapes {
+      if shape.layers < layers {
+        any each in attempts { each.shape == shape }
+      }
+    }
+
     at_rate = shapes.filter(shape => shape.layers == layers)
-    attempts.append(parallel.map(at_rate, shape => try_candidate(options, shape, shapes.size)))
+    tried = parallel.map(at_rate, shape => try_candidate(options, shape, shapes.size))
+    prove every each in tried { each.shape.layers == layers }
+    prove every shape in shapes {
+      if shape.layers == layers {
+        any each in tried { each.shape == shape }
+      }
+    }
+
+    attempts.append(tried)
     if attempts.any(each => each.meets(options.target)) { break }
   }
 
