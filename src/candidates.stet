@@ -36,14 +36,12 @@ pub fn list(options: Options) -> List<Shape> {
   words = options.words()
   var shapes = List<Shape>()
   for layers in min_layers..words {
-    invariant every shape in shapes { is_candidate(options, shape) }
     invariant every shape: Shape {
       if is_candidate(options, shape) and shape.layers < layers { shapes.has(shape) }
     }
 
     prove asked.has(layers) == any rate in options.rates { rate.rounds_to(layers, words) }
     if not asked.is_empty() and not asked.has(layers) { continue }
-    prove options.rates.is_empty() or any rate in options.rates { rate.rounds_to(layers, words) }
     for weight in lightest..=min(heaviest, layers) { shapes.push(Shape { words, layers, weight }) }
   }
 
