@@ -30,6 +30,55 @@ To settle rate 5/6 and print its shifts, and then to see a real floor in a light
 `--help` lists every option. The exit code is 0 after a full report, whether or not a code was
 recommended, 2 for options that can't be used, and 3 if the report couldn't be written.
 
+## Searching
+`--search` finds the leanest code for you, in place of the sweep, and says how much noisier your
+crystal may get.
+
+    tmp/holocode --search --snr 10 --target 1e-4
+
+That takes about two seconds, and ends:
+
+    Target: at most 1.00e-04 of pages fail at 10.00 dB
+       rate  weight      pages  failed  silent      joint 95% bounds  target
+      11/12       3        105     100       0  8.24e-01 to 9.96e-01  missed
+        8/9       3        276     100       1  2.58e-01 to 4.77e-01  missed
+        8/9       4        291     100       0  2.43e-01 to 4.54e-01  missed
+      31/36       3      3,944     100       3  1.69e-02 to 3.62e-02  missed
+      31/36       4      9,802     100       0  6.81e-03 to 1.46e-02  missed
+      31/36       5      2,573     100       0  2.61e-02 to 5.52e-02  missed
+        5/6       3    100,000      49       0  2.69e-04 to 8.10e-04  missed
+        5/6       4  1,000,000      39       0  1.97e-05 to 6.83e-05     met
+        5/6       5    100,000      25       0  1.04e-04 to 4.97e-04  missed
+
+    Recommended: rate 5/6: 1,920 bits of data and 384 of parity, weight 4.
+
+    Margin: 0.00 dB, down to 10.00 dB
+      SNR dB      pages  failed  silent      joint 95% bounds  target
+        9.90  1,000,000     184       1  1.37e-04 to 2.41e-04  missed
+
+- **Candidates** are all the rates that the page allows, a word of parity apart, at weights 3, 4 and
+  5 where there's parity enough. `--rate` and `--weight` narrow them. They're tried from the leanest
+  rate and the lightest weight, and the search stops after the first rate at which one meets the
+  target. If none does, all are tried, which takes over a minute for the largest page.
+- **Rounds.** An undecided code is measured again with ten times `--pages` and `--failures`, and then
+  a hundred times. Its row shows the last round.
+- **Bounds** each have a risk of 5% over three times the number of candidates, whether or not
+  they're all reached.
+- **The recommendation** is the weight that met the target with the smallest share of failed pages,
+  or on a tie the lightest. `--shifts` prints only its shifts.
+- **The margin** is how far below `--snr` that code still met the target, in steps of `--step`, which
+  is 0.10 dB here unless you give it. The steps end at the first level that's missed or undecided,
+  and never go under 0 dB.
+
+A search is refused if it's given `--from` or `--to`, if it or one of its `--rate`s has no candidate,
+or if even a third round with no failures couldn't meet the target. It then names the least
+`--pages` that could.
+
+To check a row, give an ordinary run its rate, weight and level, and its round's limits. This gives
+the 39 failures above, from the second round:
+
+    tmp/holocode --rate 5/6 --weight 4 --snr 10 --from 10 --to 10 --pages 1000000 --failures 1000
+
 ## The model
 - **Codes** have 64 by 64 circulants. Parity comes first in the page, in the staircase of IEEE
   802.11n, and the data's shifts are chosen to close as few short cycles as a greedy search can. In
@@ -61,7 +110,7 @@ Proved, of codes and pages:
 - The two steps that differ with and without AVX-512, a rotation in the decoder and a lookup in the
   detector, give the same answers either way.
 
-Proved, of the counts and the report:
+Proved, of the counts and a sweep's report:
 - A level's counts are exactly those of its pages, as src/experiment.stet defines them one at a
   time. Every page that decodes to anything but what was written is a failure, and the level ends
   on the very page that reaches `--pages` or `--failures`.
@@ -77,6 +126,17 @@ Proved, of the counts and the report:
 - Every error rate or bound that the report formats is above zero. A level with no failures, and a
   floor that wasn't seen, each get an upper bound.
 
+Proved, of a search:
+- Its candidates are just those that your options call for, each counted once.
+- Each measured row, in either table, has the code that an ordinary run builds, and that run's counts
+  at one of the three rounds' limits. Only a third round is left undecided.
+- A row says "met" exactly when its upper bound, at the search's risk, is within the target.
+- The recommended code met the target, and every leaner candidate was tried and didn't. If none is
+  recommended, that goes for every candidate.
+- The margin that's found is the recommended code's. Each step down to its last level was measured
+  and met, and the next one wasn't met or is under 0 dB.
+- A search that's refused prints no report.
+
 The proofs take Stet's library on trust, including that its parallel loops give a plain loop's
 results. Apart from the encoder's, they don't show that the program never stops with a panic.
 
@@ -85,7 +145,11 @@ Checked at run time, where a failure stops the program:
 - Any index, sum or precondition that the compiler couldn't prove safe.
 
 Only tested:
-- The built program gives the same report on 1, 2, 3 and 8 threads.
+- The built program gives the same report on 1, 2, 3 and 8 threads, for a sweep or a search, and
+  typing a search's row into an ordinary run gives its counts.
+- In a search: the order of the candidates' rows, that rounds end at the first verdict, the choice
+  among weights that met the target, when it's refused, the least `--pages`, whose shifts are printed,
+  and the line that words the margin.
 - The definitions of min-sum, a reading and a random stream are the intended ones: the code agrees
   bit for bit with separate plain versions, and with Stet's own generator.
 - The crystal's tables agree with a direct simulation of the light, and a lookup gives each level

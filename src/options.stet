@@ -19,16 +19,23 @@ pub type Step = Decibels where 0 < it <= 30, "has to be from 0.01 to 30 dB"
 
 // Builds quasi-cyclic LDPC codes, measures how often they fail in a simulated holographic crystal,
 // and recommends the leanest one that's shown to meet a target.
+//
+// With --search, it tries every rate at weights 3, 4 and 5, from the leanest, at --snr alone, until
+// one meets the target. --rate and --weight narrow that. An undecided code is measured again with
+// 10 and then 100 times --pages and --failures. The search ends with the margin: how far --snr may
+// fall, a --step at a time, with the target still met. For example:
+//
+//     holocode --search --snr 10 --target 1e-4
 pub data Options {
   snr: Snr = 10,               // your crystal's signal-to-noise ratio, in dB
   blur: Blur = 0.05,           // how much of a lit pixel leaks into each neighbor
   target: Target = 1e-4,       // the largest share of pages that may fail in your crystal
-  rates: List<Rate>,           // a rate to try, in place of 1/2 2/3 3/4 5/6 8/9
+  rates: List<Rate>,           // a rate to try, in place of a sweep's 1/2 2/3 3/4 5/6 8/9
   page_bits: PageBits = 2304,  // the size of a page, with its parity
-  weight: Weight? = none,      // how many checks cover each bit of data (4 by default)
+  weight: Weight? = none,      // how many checks cover each bit of data (4 by default in a sweep)
   from: Snr? = none,           // the sweep's noisiest level (6.00 by default)
   to: Snr? = none,             // the sweep's cleanest level (12.00 by default)
-  step: Step? = none,          // the gap between its levels (0.50 by default)
+  step: Step? = none,          // the gap between levels (0.50 by default, or 0.10 in a search)
   pages: Count = 100_000,      // pages to try for each code at each level
   failures: Count = 100,       // end a level early at this many failures
   iterations: Count = 20,      // the decoder gives up after this many

@@ -26,3 +26,4 @@ expect_text err 'found no code of rate 65/68 without four-cycles'
 
 expect_exit 0 "$PROGRAM" --help
 expect_text out usage
+expect_text out 'holocode --search --snr 10'
