@@ -1,7 +1,10 @@
 # Notes
 
 ## Open questions
-None.
+- Are empty fields right for a rate that the CSV never observed? Dividing as its ticket says would
+  print `0.00e+00` at a level with no failures, which rule 7 forbids. So that line leaves
+  `page_failure_rate`, `low_95` and `bit_error_rate` empty, and gives only `high_95`, as the report
+  does. A `low_95` of zero would be true, but SPEC.md gives what's too rare "only an upper bound".
 
 ## What must always hold
 1. Every page that I write satisfies all of its code's parity checks, and holds my data unchanged.
@@ -18,6 +21,8 @@ None.
 9. A search only recommends a code that's shown to meet my target, after trying every leaner
    candidate and finding none that is.
 10. The margin never includes or passes over a step that wasn't shown to meet the target.
+11. The CSV has one line for each row of the report's tables of levels for the same options, with
+    that row's own counts, on any number of threads.
 
 ## Other rules that a user would notice
 - The target is the share of pages that fail at `--snr`.
@@ -37,7 +42,8 @@ None.
 - A code depends only on the seed and its shape, and a level's counts don't depend on which other
   rates or levels are in the run.
 - A page that the decoder gives up on is a failure, even if only its parity bits are still wrong.
-- The bit error rate counts only bits of data, so it can be blank beside a failed page.
+- The bit error rate counts only bits of data, so it can be blank beside a failed page, in the
+  report or the CSV.
 - If the crystal misreads too few bits for its tables to resolve, the report says "under 7.46e-09".
 - Each code's report names only the first floor, from the noisy end. A search says nothing of floors.
 - Bounds are printed to three digits and a floor's slopes to two places, both rounded outward. The
@@ -48,3 +54,6 @@ None.
   ordinary run accepts, and can't be reached.
 - If a target needs more than 2^63 - 1 clean pages, a search is refused with no `--pages` to name.
 - A search gives no advice about undecided candidates, even when it recommends nothing.
+- `--csv` refuses a `--target` that a sweep would refuse, though it has no use for one.
+- With `--csv`, `--search` or `--shifts` is named as the reason for a refusal before any other pair of
+  options that can't go together.
