@@ -91,6 +91,17 @@ fn run_sweep(options: Options) {
   io.write_stdout("\n" + report.conclusion(options, candidates))
 }
 
+fn run_csv(options: Options) {
+  codes = build_candidates(options)
+  levels = options.levels()
+
+  io.write_stdout(report.csv_heading)
+  for code in codes {
+    curve = sweep.measure(code, levels, options.effort(), options.seed)
+    io.write_stdout(report.csv_lines(code, options.sweep_weight(), curve))
+  }
+}
+
 fn run_search(options: Options) {
   // Nothing is printed before a refusal.
   claim if fails Unusable(_) { io.write_stdout never called }
@@ -138,7 +149,13 @@ fn run_search(options: Options) {
 
 fn run(options: Options) {
   if options.threads is some(count) { cores.at_most(count) }
-  if options.search { run_search(options) } else { run_sweep(options) }
+  if options.search {
+    run_search(options)
+  } else if options.csv {
+    run_csv(options)
+  } else {
+    run_sweep(options)
+  }
 }
 
 fn main() -> u8 {

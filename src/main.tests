@@ -140,6 +140,11 @@ test "options that can't work are refused" with scenarios {
     ("--search --target 1e-7", "raise --pages to 935184 or more"),
     ("--search --target 1e-7 --pages 935183", "raise --pages to 935184 or more"),
     ("--search --target 1e-19 --pages 9223372036854775807", "more pages than can be counted"),
+    ("--csv --search", "--csv can't be used with --search"),
+    ("--csv --search --from 6", "--csv can't be used with --search"),
+    ("--shifts --csv", "--csv can't be used with --shifts"),
+    ("--csv --from 9 --to 8", "--from is above --to"),
+    ("--csv --rate 1/2 --rate 11/12", "leaves 192 of 2304 bits for parity"),
   )
   with_tool(() => {
     outcome = run_command(arguments)
@@ -149,7 +154,7 @@ test "options that can't work are refused" with scenarios {
 }
 
 test "a reader that goes away is reported as lost output" with scenarios {
-  mode = each("", "--search")
+  mode = each("", "--search", "--csv")
   with_tool(() => {
     process = start_command("--page-bits 512 --rate 1/2 {mode}")
     process.close_output()
@@ -187,6 +192,20 @@ test "each number gives a full report at both ends of what's accepted" with scen
       outcome = run_command("--page-bits 640 --rate 1/5 {levels} {option} {value}")
       expect outcome.exit_code == 0 and outcome.stderr == "" and outcome.stdout.contains("Target:")
     }
+  })
+}
+
+test "the CSV is all that's printed, whatever the target" with scenarios {
+  target = each("", "--target 5e-324", "--target 0.9")
+  with_tool(() => {
+    study = "--page-bits 256 --rate 1/4 --weight 3 --snr 2 --from 20 --to 20 --pages 3"
+    stdout = """
+      data_bits,parity_bits,weight,snr_db,pages,failed,silent,page_failure_rate,low_95,high_95,bit_error_rate
+      64,192,3,2.00,3,3,0,1.00e+00,2.92e-01,1.00e+00,1.82e-01
+      64,192,3,20.00,3,0,0,,,7.08e-01,
+
+      """
+    expect run_command("--csv {study} {target}") == CommandResult { exit_code: 0, stdout }
   })
 }
 

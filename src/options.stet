@@ -43,8 +43,11 @@ pub data Options {
   seed: u64 = 1,               // settles the codes, the pages and the noise
   shifts: Bool,                // print each code's circulant shifts
   search: Bool,                // find the leanest code and its margin, in place of the sweep
+  csv: Bool,                   // print the sweep as comma-separated values, in place of the report
 }
-  where not search or from is none, "--from can't be used with --search, which has no sweep",
+  where not (csv and search), "--csv can't be used with --search, which has no sweep",
+    not (csv and shifts), "--csv can't be used with --shifts, since it has no field for them",
+    not search or from is none, "--from can't be used with --search, which has no sweep",
     not search or to is none, "--to can't be used with --search, which has no sweep",
     (from else default_from) <= (to else default_to), "--from is above --to"
 

@@ -115,9 +115,9 @@ fn point_row(code: Code, point: Point) -> List<Text> {
     tally.pages.with_commas(),
     tally.failures.with_commas(),
     tally.wrong_codewords.with_commas(),
-    estimate(tally.failures, F64(tally.pages)),
+    page_failure_rate(tally) else "-",
     bounds_text(bounds.of(tally, usual_risk)),
-    estimate(tally.wrong_bits, F64(tally.pages) * F64(code.data_words() * word_bits)),
+    bit_error_rate(code, tally) else "-",
   ]
 }
 
@@ -298,11 +298,49 @@ pub fn margin_section(options: Options, margin: Margin) -> Text {
   heading + indented_table(rows)
 }
 
+pub const csv_heading = "data_bits,parity_bits,weight,snr_db,pages,failed,silent,"
+  + "page_failure_rate,low_95,high_95,bit_error_rate\n"
+
+pub fn csv_lines(code: Code, weight: Size, curve: Curve) -> Text {
+  curve.map(point => csv_fields(code, weight, point).join(",") + "\n").join("")
+}
+
+// A field is empty where the report has no number, and a plotting tool reads that as missing.
+fn csv_fields(code: Code, weight: Size, point: Point) -> List<Text> {
+  tally = point.tally
+  limits = bounds.of(tally, usual_risk)
+  [
+    "{code.data_words() * word_bits}",
+    "{code.parity_words() * word_bits}",
+    "{weight}",
+    "{point.snr}",
+    "{tally.pages}",
+    "{tally.failures}",
+    "{tally.wrong_codewords}",
+    page_failure_rate(tally) else "",
+    if limits.low == 0.0 { "" } else { scientific(limits.low, :down) },
+    scientific(limits.high, :up),
+    bit_error_rate(code, tally) else "",
+  ]
+}
+
+fn page_failure_rate(tally: Tally) -> Text? {
+  proved require tally.pages > 0
+
+  estimate(tally.failures, F64(tally.pages))
+}
+
+fn bit_error_rate(code: Code, tally: Tally) -> Text? {
+  proved require tally.pages > 0
+
+  estimate(tally.wrong_bits, F64(tally.pages) * F64(code.data_words() * word_bits))
+}
+
 // What was never observed has no estimate. Printing 0 would claim too much.
-fn estimate(count: Int, out_of: F64) -> Text {
+fn estimate(count: Int, out_of: F64) -> Text? {
   proved require count >= 0, 0.5 <= out_of <= 1e40
 
-  if count == 0 { "-" } else { scientific(F64(count) / out_of, :nearest) }
+  if count == 0 { none } else { scientific(F64(count) / out_of, :nearest) }
 }
 
 fn bounds_text(limits: Bounds) -> Text {

@@ -25,6 +25,19 @@ test "a level with no failures gets a bound and no estimate" {
   ]
 }
 
+fn csv_at(tally: Tally) -> Text { csv_lines(tiny_code(), 3, [Point { snr: 6, tally }]) }
+
+test "the CSV gives a level with no failures only an upper bound" {
+  expect csv_at(Tally { pages: 1000 }) == "64,192,3,6.00,1000,0,0,,,3.69e-03,\n"
+  expect csv_at(Tally { pages: Int.max_value() })
+    == "64,192,3,6.00,9223372036854775807,0,0,,,4.00e-19,\n"
+}
+
+test "the CSV has no bit error rate where only parity was wrong" {
+  expect csv_at(Tally { pages: 100, failures: 10 })
+    == "64,192,3,6.00,100,10,0,1.00e-01,4.90e-02,1.77e-01,\n"
+}
+
 test "a floor is reported with its bounds and both slopes" {
   start = Point { snr: 5, tally: Tally { pages: 100, failures: 20 } }
   end = Point { snr: 6, tally: Tally { pages: 100, failures: 10 } }
@@ -50,7 +63,16 @@ test "and nor is the least float, or the bound after the most pages" {
 }
 
 fn options_with(pages: Count, failures: Count, target: choice.Target) -> Options {
-  Options { pages, failures, target, rates: [], threads: none, shifts: false, search: false }
+  Options {
+    pages,
+    failures,
+    target,
+    rates: [],
+    threads: none,
+    shifts: false,
+    search: false,
+    csv: false,
+  }
 }
 
 // Two failures in 36,887 pages would leave a bound of nearly twice the target.

@@ -24,6 +24,11 @@ expect_text out 'Rate 8/9: 2,048 bits of data and 256 of parity'
 expect_exit 2 "$PROGRAM" --page-bits 4352 --weight 3 --rate 65/68
 expect_text err 'found no code of rate 65/68 without four-cycles'
 
+# The first code can be built, but not even the CSV's first line is printed.
+expect_exit 2 "$PROGRAM" --csv --page-bits 8192 --rate 1/2 --rate 31/32
+expect_text err 'found no code of rate 31/32 without four-cycles'
+diff /dev/null out
+
 expect_exit 0 "$PROGRAM" --help
 expect_text out usage
 expect_text out 'holocode --search --snr 10'
