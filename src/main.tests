@@ -170,7 +170,7 @@ test "a limit on iterations that's too high to reach doesn't get in the way" wit
 }
 
 // The builder's time rules out the largest page here, so test/size.sh tries that.
-test "each number gives a full report at both ends of what's accepted" with scenarios {
+test "each number gives a full report and a CSV at both ends of what's accepted" with scenarios {
   most = "{Int.max_value()}"
   (option, low, high) = each(
     ("--pages", "1", "{most}"),
@@ -189,8 +189,13 @@ test "each number gives a full report at both ends of what's accepted" with scen
   levels = if option == "--pages" { "--from 0 --to 0 --snr 0" } else { "--from 12 --pages 3" }
   with_tool(() => {
     for value in [low, high] {
-      outcome = run_command("--page-bits 640 --rate 1/5 {levels} {option} {value}")
+      study = "--page-bits 640 --rate 1/5 {levels} {option} {value}"
+      outcome = run_command(study)
       expect outcome.exit_code == 0 and outcome.stderr == "" and outcome.stdout.contains("Target:")
+
+      csv = run_command("--csv {study}")
+      expect csv.exit_code == 0 and csv.stderr == "" and not csv.stdout.contains("0.00e")
+      expect csv.stdout.lines().size > 1 and csv.stdout.lines().all(line => line.count(",") == 10)
     }
   })
 }
