@@ -92,14 +92,45 @@ fn run_sweep(options: Options) {
 }
 
 fn run_csv(options: Options) {
+  // Nothing is printed before a refusal.
+  claim if fails Unusable(_) { io.write_stdout never called }
+
+  // Each code's lines have the levels and the counts that `run_sweep` claims for its table.
+  claim before report.csv_lines(code, weight, curve) {
+    weight == options.sweep_weight()
+      and curve.size == options.levels().size
+      and every at, level in options.levels() {
+        curve[at].snr == level.snr and options.is_tally_of(code, level.snr, curve[at].tally)
+      }
+  }
+
+  // Every code has its lines, once and in order.
+  claim before report.csv_lines(code, _, _) {
+    last build_candidates(options) returned built and built.get(report.csv_lines.calls.size) == code
+  }
+
+  claim if succeeds {
+    last build_candidates(options) returned built and report.csv_lines.calls.size == built.size
+  }
+
+  // They follow the heading, and nothing else is printed.
+  claim if succeeds { is_csv_printed() }
+
   codes = build_candidates(options)
   levels = options.levels()
 
   io.write_stdout(report.csv_heading)
-  for code in codes {
+  for at, code in codes {
+    invariant report.csv_lines.calls.size == at and is_csv_printed()
+
     curve = sweep.measure(code, levels, options.effort(), options.seed)
     io.write_stdout(report.csv_lines(code, options.sweep_weight(), curve))
   }
+}
+
+spec fn is_csv_printed() -> Bool {
+  lines = report.csv_lines.calls.flat_map(call => (call.result else "").bytes)
+  io.printed() == report.csv_heading.bytes + lines
 }
 
 fn run_search(options: Options) {
