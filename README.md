@@ -30,6 +30,31 @@ To settle rate 5/6 and print its shifts, and then to see a real floor in a light
 `--help` lists every option. The exit code is 0 after a full report, whether or not a code was
 recommended, 2 for options that can't be used, and 3 if the report couldn't be written.
 
+## Plotting
+`--csv` prints a sweep as comma-separated values, in place of the report.
+
+    tmp/holocode --csv --rate 3/4 --snr 9 --from 8 --to 9.5 > sweep.csv
+
+That writes:
+
+    data_bits,parity_bits,weight,snr_db,pages,failed,silent,page_failure_rate,low_95,high_95,bit_error_rate
+    1728,576,4,8.00,113,100,0,8.85e-01,8.11e-01,9.38e-01,3.77e-02
+    1728,576,4,8.50,1852,100,0,5.40e-02,4.41e-02,6.53e-02,1.52e-03
+    1728,576,4,9.00,100000,2,0,2.00e-05,2.42e-06,7.23e-05,3.18e-07
+    1728,576,4,9.50,100000,0,0,,,3.69e-05,
+
+- **Lines** are the rows of the report's tables: codes from the most parity to the least, and each
+  code's levels from the noisiest. The first three fields describe the code.
+- **Rates** are failed pages over pages tried, and wrong bits of data over bits of data tried, to the
+  nearest three digits. `low_95` and `high_95` are that level's own 95% bounds on the page failure
+  rate, rounded outward.
+- **An empty field** is something that was never observed, which doesn't make it zero. A level with
+  no failures has no rates and no `low_95`, so plot its `high_95` as an upper bound. `bit_error_rate`
+  is also empty if the failed pages had only their parity wrong.
+
+There are no floors, verdicts or recommendation, so `--target` changes nothing. The other options and
+the exit codes are a sweep's, but `--csv` is refused with `--search` or `--shifts`.
+
 ## Searching
 `--search` finds the leanest code for you, in place of the sweep, and says how much noisier your
 crystal may get.
@@ -126,6 +151,15 @@ Proved, of the counts and a sweep's report:
 - Every error rate or bound that the report formats is above zero. A level with no failures, and a
   floor that wasn't seen, each get an upper bound.
 
+Proved, of the CSV:
+- A full CSV is the heading and then a line for each code at each level, once and in the report's
+  order, with nothing else. Its codes, levels and counts meet the same definitions as the report's.
+- A line's first seven fields are its code's sizes, the sweep's weight, and its level's own noise and
+  counts. Joining the fields by commas is only tested.
+- Every line has an upper bound. A level with no failures has no page failure rate or lower bound,
+  and one with no wrong bits of data has no bit error rate.
+- If a code can't be built, nothing is printed.
+
 Proved, of a search:
 - Its candidates are just those that your options call for, each counted once.
 - Each measured row, in either table, has the code that an ordinary run builds, and that run's counts
@@ -147,6 +181,9 @@ Checked at run time, where a failure stops the program:
 Only tested:
 - The built program gives the same report on 1, 2, 3 and 8 threads, for a sweep or a search, and
   typing a search's row into an ordinary run gives its counts.
+- The built program's CSV has the numbers of the report's rows, on 1, 2, 3 and 8 threads. That's the
+  check on its rates and lower bounds. Its heading, its commas and newlines, and the options that it
+  refuses are only tested too.
 - In a search: the order of the candidates' rows, that rounds end at the first verdict, the choice
   among weights that met the target, when it's refused, the least `--pages`, whose shifts are printed,
   and the line that words the margin.

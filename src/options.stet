@@ -26,6 +26,11 @@ pub type Step = Decibels where 0 < it <= 30, "has to be from 0.01 to 30 dB"
 // fall, a --step at a time, with the target still met. For example:
 //
 //     holocode --search --snr 10 --target 1e-4
+//
+// With --csv, it prints only a heading and a line for each code at each level, for plotting. A rate
+// that was never observed is left empty. It can't be used with --search or --shifts. For example:
+//
+//     holocode --csv --rate 3/4 --from 8 --to 10 > sweep.csv
 pub data Options {
   snr: Snr = 10,               // your crystal's signal-to-noise ratio, in dB
   blur: Blur = 0.05,           // how much of a lit pixel leaks into each neighbor

@@ -32,3 +32,4 @@ diff /dev/null out
 expect_exit 0 "$PROGRAM" --help
 expect_text out usage
 expect_text out 'holocode --search --snr 10'
+expect_text out 'holocode --csv --rate 3/4'
