@@ -122,6 +122,12 @@ the 39 failures above, from the second round:
   at the sweep's cleanest level.
 
 ## How far to trust it
+Three things are only tested, wherever a proof below relies on them:
+- **That a bound has 95% confidence.** An upper bound is only proved to be above zero, and no lower
+  than the share of pages that failed.
+- **That the crystal's tables match the model** of the light.
+- **That your options are read as you typed them.**
+
 Proved, of codes and pages:
 - No accepted code has a cycle of length four: in its full matrix, no two checks share two bits.
 - With any accepted code, an encoded page satisfies all the parity checks and holds its data
@@ -139,7 +145,7 @@ Proved, of the counts and a sweep's report:
 - A level's counts are exactly those of its pages, as src/experiment.stet defines them one at a
   time. Every page that decodes to anything but what was written is a failure, and the level ends
   on the very page that reaches `--pages` or `--failures`.
-- Only one set of counts fits that definition, which has no threads in it.
+- The number of threads can't change the counts, since only one set of counts fits that definition.
 - A full report's candidates have just the rates that you asked for, each rounded to the nearest
   word of parity.
 - Each code's table has a row for each level that was measured, with that level's own pages,
@@ -148,8 +154,8 @@ Proved, of the counts and a sweep's report:
   the crystal's own level. The code that it names has an upper bound within the target, no leaner
   one does, and one is named whenever any qualifies. Its share of failed pages is within the target
   too.
-- Every error rate or bound that the report formats is above zero. A level with no failures, and a
-  floor that wasn't seen, each get an upper bound.
+- Every error rate or bound in the report is above zero before it's rounded. A level with no
+  failures, and a floor that wasn't seen, each get an upper bound.
 
 Proved, of the CSV:
 - A full CSV is the heading and then a line for each code at each level, once and in the report's
@@ -158,15 +164,17 @@ Proved, of the CSV:
   counts. Joining the fields by commas is only tested.
 - Every line has an upper bound. A level with no failures has no page failure rate or lower bound,
   and one with no wrong bits of data has no bit error rate.
-- If a code can't be built, nothing is printed.
+- If a code can't be built, none of the CSV is printed, not even its heading.
 
 Proved, of a search:
 - Its candidates are just those that your options call for, each counted once.
 - Each measured row, in either table, has the code that an ordinary run builds, and that run's counts
   at one of the three rounds' limits. Only a third round is left undecided.
-- A row says "met" exactly when its upper bound, at the search's risk, is within the target.
-- The recommended code met the target, and every leaner candidate was tried and didn't. If none is
-  recommended, that goes for every candidate.
+- A row says "met" exactly when its joint upper bound is within the target. Whether another row says
+  "missed" or "undecided" is only tested.
+- The recommended code met the target, and no leaner candidate was shown to. Each of those was
+  measured, unless the builder gave up on it, which doesn't prove that no such code exists. If none
+  is recommended, that goes for every candidate.
 - The margin that's found is the recommended code's. Each step down to its last level was measured
   and met, and the next one wasn't met or is under 0 dB.
 - A search that's refused prints no report.
@@ -185,8 +193,9 @@ Only tested:
   check on its rates and lower bounds. Its heading, its commas and newlines, and the options that it
   refuses are only tested too.
 - In a search: the order of the candidates' rows, that rounds end at the first verdict, the choice
-  among weights that met the target, when it's refused, the least `--pages`, whose shifts are printed,
-  and the line that words the margin.
+  among weights that met the target, when it's refused, the least `--pages`, and whose shifts are
+  printed. So are the bounds that its rows show, the "Margin:" line, and that the recommendation and
+  the margin are printed at all.
 - The definitions of min-sum, a reading and a random stream are the intended ones: the code agrees
   bit for bit with separate plain versions, and with Stet's own generator.
 - The crystal's tables agree with a direct simulation of the light, and a lookup gives each level
@@ -194,7 +203,10 @@ Only tested:
 - The bounds match published values, and keep their stated confidence when a level stops early.
 - The builder finds codes of the weight that you asked for, with the same shifts as a plain search.
 - The sweep has each step from `--from` to `--to`, and each level's seed depends on yours.
-- The count of six-cycles, and finding floors, including how seldom a false one is reported.
+- The count of six-cycles.
+- Finding floors. False ones are rare in the tests' curves, but real sweeps at rates of 1/6 and under
+  have shown them where failures were still falling. Check a floor against its table, and see
+  REVIEWS.md.
 - The rest of the report: the estimates and bounds beside nonzero counts, the table of verdicts, the
-  advice, the columns, that each table is written out, that bounds are rounded outward, and that a
-  number above zero is never rounded to zero in print.
+  advice, the columns, that each table and its line about floors are printed, that bounds are rounded
+  outward, and that a number above zero is never rounded to zero in print.
