@@ -114,3 +114,40 @@ test "a waterfall gets no floor from a threefold jump either way, wherever that 
 
   expect find(curve) is :unseen(_, _)
 }
+
+// Returns a run's sweep, whose first level and step are in hundredths of a dB.
+fn run_of(from: Int, step: Int, pages: [Int], failures: [Int]) -> Curve {
+  List.filled_by(pages.size, i => Point {
+    snr: Decibels.units(from + step * i),
+    tally: Tally { pages: pages[i], failures: failures[i] },
+  })
+}
+
+// These counts are from a run of rate 1/2 and weight 2. With more pages, the pause at 10 dB is
+// gone.
+test "a few unlucky pages aren't a floor" {
+  pages =
+    [10_000, 10_000, 10_014, 10_263, 11_899, 18_734, 39_081, 91_841] + List.filled(17, 100_000)
+  failures =
+    List.filled(8, 10_000) + [3910, 1876, 1021, 571, 301, 186, 83, 39, 34, 10, 8, 3, 2, 1, 0, 0, 0]
+  expect find(run_of(600, 25, pages, failures)) is :unseen(_, _)
+}
+
+// These counts are from a run of rate 1/6 with a blur of 0.2. The drop is at 2.5 dB.
+test "a steady fall after one drop isn't a floor" {
+  pages = [
+    106, 116, 129, 137, 186, 709, 948, 1505, 1690, 2495, 2789, 3446, 4608, 4534, 7342, 7692, 10_487,
+    11_816, 20_231, 25_305, 33_174, 40_873, 42_179, 69_256, 67_393, 97_428,
+  ]
+  expect find(run_of(200, 10, pages, List.filled(26, 100))) is :unseen(_, _)
+}
+
+// These counts are from a run of rate 1/3 and weight 2, with a blur of 0.22.
+test "a slow fall that isn't shown to get any slower has no floor" {
+  pages = [10_220, 10_537, 11_109, 12_384, 15_827, 18_802, 22_513, 27_132] + List.filled(31, 30_000)
+  failures = List.filled(8, 10_000) + [
+    8535, 7174, 5934, 4971, 4355, 3705, 3226, 2643, 2226, 2064, 1627, 1343, 1237, 1015, 939, 934,
+    690, 551, 454, 383, 329, 280, 232, 205, 183, 164, 133, 111, 114, 104, 83,
+  ]
+  expect find(run_of(550, 25, pages, failures)) is :unseen(_, _)
+}
