@@ -5,6 +5,7 @@
 // a few unlucky pages can't pass for a floor.
 import ./bounds { Bounds, risk_for_each, usual_risk }
 import ./crystal { Decibels, Snr }
+import ./floor_rule
 import ./trials { Tally }
 
 // Readings are rounded, so failures can jump threefold at the level where one rounds the other way.
@@ -27,6 +28,16 @@ pub type Finding =
   | unseen(snr: Snr, at_most: F64)
 
 pub fn find(curve: Curve) -> Finding {
+  // A floor is reported exactly when the joint bounds show one.
+  claim (result is :seen(_)) == floor_rule.has_floor(curve)
+
+  // It's the first of them, with its own greatest fall and the steepest waterfall's least.
+  claim if result is :seen(floor) {
+    floor_rule.is_first_floor(curve, floor.start, floor.end)
+      and floor.fall == floor_rule.greatest_fall(curve, floor.start, floor.end)
+      and floor_rule.is_steepest_fall(curve, floor.start, floor.earlier_fall)
+  }
+
   // A floor is only reported where pages were seen to fail.
   claim if result is :seen(floor) { floor.end.tally.failures > 0 }
 

@@ -151,3 +151,37 @@ test "a slow fall that isn't shown to get any slower has no floor" {
   ]
   expect find(run_of(550, 25, pages, failures)) is :unseen(_, _)
 }
+
+// Returns a sweep that has had no luck either way: each level's true rate is `decades` below one
+// half, and it ends at the given failure.
+fn exact_curve(levels: Size, step: Int, failures: Int, decades: fn(F64) -> F64) -> Curve {
+  List.filled_by(levels, i => {
+    pages = (2.0 * F64(failures) * F64(10).pow(decades(F64(step * i) / 100.0))).round()
+    Point {
+      snr: Decibels.units(500 + step * i),
+      tally: Tally { pages: pages.to_int() else panic("it's under 10^19"), failures },
+    }
+  })
+}
+
+test "a steady fall gets no floor from a threefold drop, however slow the fall is" {
+  (slope, step, drop_at) = (each(0.2, 1.0, 3.0), each(5, 10, 50), each(0.05, 0.5, 1.5, 2.5))
+  curve =
+    exact_curve(1 + 300 / step, step, 300, db => slope * db + if db >= drop_at { 0.5 } else { 0.0 })
+  expect find(curve) is not :seen(_)
+}
+
+// Failures fall by a decade per dB until 8 dB, and from there on by `slope`.
+fn slowing_curve(slope: F64, step: Int, failures: Int) -> Curve {
+  exact_curve(1 + 600 / step, step, failures, db => min(db, 3.0) + slope * max(db - 3.0, 0.0))
+}
+
+test "a fall that keeps over three quarters of its slope has no floor, however many pages fail" {
+  expect find(slowing_curve(each(0.76, 1.0, 2.0), each(25, 50), each(30, 1000))) is :unseen(_, _)
+}
+
+test "one that slows more has a floor past the bend, with slopes that show the slowing" {
+  (slope, failures) = each((0.0, 30), (0.4, 100), (0.4, 1000), (0.7, 5000))
+  :seen(floor) = find(slowing_curve(slope, each(25, 50), failures)) else panic("no floor")
+  expect floor.end.snr > 8 and slope < floor.fall < 0.75 * floor.earlier_fall < 0.75
+}

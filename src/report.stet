@@ -8,6 +8,7 @@ import ./code { Code, word_bits }
 import ./crystal { Crystal, least_error_rate }
 import ./cycles
 import ./floor { Curve, Finding, Point }
+import ./floor_rule
 import ./margin { Margin }
 import ./options { Options }
 import ./rate { Rate }
@@ -85,6 +86,10 @@ pub fn curve_table(code: Code, curve: Curve) -> Text {
 
   claim last indented_table returned laid_out and result.starts_with(laid_out)
 
+  // The table is followed by a floor exactly when its joint bounds show one.
+  claim last indented_table returned laid_out
+    and result.starts_with(laid_out + "  Floor at ") == floor_rule.has_floor(curve)
+
   var rows: List<List<Text>> = [
     ["SNR dB", "pages", "failed", "silent", "page failure rate", "95% bounds", "bit error rate"],
   ]
@@ -123,6 +128,7 @@ fn point_row(code: Code, point: Point) -> List<Text> {
 
 fn finding_text(finding: Finding) -> Text {
   proved require if finding is :unseen(_, at_most) { at_most > 0.0 }
+  claim result.starts_with("Floor at ") == (finding is :seen(_))
   claim if finding is :unseen(_, at_most) { result.ends_with("under {scientific(at_most, :up)}.") }
 
   match finding {
