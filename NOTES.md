@@ -23,13 +23,10 @@
 10. The margin never includes or passes over a step that wasn't shown to meet the target.
 11. The CSV has one line for each row of the report's tables of levels for the same options, with
     that row's own counts, on any number of threads.
+12. I'm told of a floor exactly when the table's joint bounds show one, by the rule in README.md.
 
 ## Other rules that a user would notice
 - The target is the share of pages that fail at `--snr`.
-- A floor is where the failures that were seen fall less than half as fast as on some noisier stretch
-  of the sweep, and 95% bounds that hold for all of its levels at once rule out that earlier slope.
-  It needn't be flat. Each stretch spans at least 0.25 dB, so a sweep narrower than 0.5 dB never
-  shows a floor.
 - A rate is rounded to the nearest whole 64-bit word of parity, and a tie gets more parity. Rates
   that round to the same code are tried once, and the report gives the true rate.
 - A code needs at least three words of parity, at least as many as its weight, and one word of data.
@@ -45,7 +42,7 @@
 - The bit error rate counts only bits of data, so it can be blank beside a failed page, in the
   report or the CSV.
 - If the crystal misreads too few bits for its tables to resolve, the report says "under 7.46e-09".
-- Each code's report names only the first floor, from the noisy end. A search says nothing of floors.
+- A search says nothing of floors.
 - Bounds are printed to three digits and a floor's slopes to two places, both rounded outward. The
   target is printed exactly. Verdicts use the unrounded bounds.
 - The pages that are advised for an undecided code are just enough if no more of them fail.

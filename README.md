@@ -30,6 +30,27 @@ To settle rate 5/6 and print its shifts, and then to see a real floor in a light
 `--help` lists every option. The exit code is 0 after a full report, whether or not a code was
 recommended, 2 for options that can't be used, and 3 if the report couldn't be written.
 
+## Floors
+Each table ends by saying whether it shows a floor, where failures stop falling steeply. That's judged
+only by 95% bounds that hold for all of the code's levels at once, so they're wider than the rows' own.
+
+- **A waterfall** is any two levels, however close, where the noisier one's lower bound is at least
+  100 times the cleaner one's upper bound. Those two bounds give its least fall, in decades per dB.
+- **A floor** runs from a start level to an end level that's at least 0.50 dB cleaner and has a
+  failure. The start's upper bound and the end's lower bound give its greatest fall. That must be
+  under three quarters of the least fall of the steepest waterfall that ends at the start, or at a
+  noisier level.
+
+Of several floors, the report names the one with the noisiest start, and then the noisiest end. It
+gives the end's own bounds, and those two slopes:
+
+    Floor at 7.50 dB, 6.18e-07 to 8.77e-06. Since 7.00 dB, failures fell by at most
+    3.99 decades per dB, after falling by 5.54 or more.
+
+A table with no floor gets its cleanest level's upper bound:
+
+    No floor was shown. At 12.00 dB, any floor is under 3.69e-05.
+
 ## Plotting
 `--csv` prints a sweep as comma-separated values, in place of the report.
 
@@ -117,9 +138,6 @@ the 39 failures above, from the second round:
 - **Bounds** on the page failure rate are exact (Clopper-Pearson), and allow for a level's stopping
   early. The verdicts use wider ones, which hold for all the candidates at once. Bit errors come in
   clumps, so their rate is only an estimate, but it can't be above the page failure rate.
-- **A floor** is reported where failures clearly stop falling steeply, judged over stretches of at
-  least 0.25 dB by bounds that hold for the whole sweep. Otherwise the report gives an upper bound,
-  at the sweep's cleanest level.
 
 ## How far to trust it
 Three things are only tested, wherever a proof below relies on them:
@@ -154,6 +172,8 @@ Proved, of the counts and a sweep's report:
   the crystal's own level. The code that it names has an upper bound within the target, no leaner
   one does, and one is named whenever any qualifies. Its share of failed pages is within the target
   too.
+- A table is followed by a floor exactly when its joint bounds show one, by the rule above. The floor
+  that's found is the one that the rule names, with the rule's two slopes.
 - Every error rate or bound in the report is above zero before it's rounded. A level with no
   failures, and a floor that wasn't seen, each get an upper bound.
 
@@ -204,9 +224,6 @@ Only tested:
 - The builder finds codes of the weight that you asked for, with the same shifts as a plain search.
 - The sweep has each step from `--from` to `--to`, and each level's seed depends on yours.
 - The count of six-cycles.
-- Finding floors. False ones are rare in the tests' curves, but real sweeps at rates of 1/6 and under
-  have shown them where failures were still falling. Check a floor against its table, and see
-  REVIEWS.md.
 - The rest of the report: the estimates and bounds beside nonzero counts, the table of verdicts, the
   advice, the columns, that each table and its line about floors are printed, that bounds are rounded
   outward, and that a number above zero is never rounded to zero in print.

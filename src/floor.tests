@@ -185,3 +185,30 @@ test "one that slows more has a floor past the bend, with slopes that show the s
   :seen(floor) = find(slowing_curve(slope, each(25, 50), failures)) else panic("no floor")
   expect floor.end.snr > 8 and slope < floor.fall < 0.75 * floor.earlier_fall < 0.75
 }
+
+// Takes each level in hundredths of a dB, with its failures in a million pages.
+fn find_in(levels: [(Int, Int)]) -> Finding {
+  find(levels.map(((units, failures)) => Point {
+    snr: Decibels.units(units),
+    tally: Tally { pages: 1_000_000, failures },
+  }))
+}
+
+test "a waterfall may be as narrow as the sweep's step, but a floor spans half a dB" {
+  expect find_in([(500, 900_000), (501, 500), (550, 500)]) is :unseen(_, _)
+  expect find_in([(500, 900_000), (501, 500), (551, 500)]) is :seen(_)
+}
+
+test "it's the bounds that have to fall a hundredfold, and not the estimates" {
+  expect find_in([(500, 100_000), (600, 950), (700, 950)]) is :unseen(_, _)
+  expect find_in([(500, 100_000), (600, 900), (700, 900)]) is :seen(_)
+}
+
+test "a waterfall after a flat stretch doesn't make a floor of it" {
+  expect find(curve_of([5000, 5000, 5000, 0])) is :unseen(_, _)
+}
+
+test "the floor with the noisiest start is named, even if another ends sooner" {
+  :seen(floor) = find(curve_of([1_000_000, 9000, 5, 5, 5, 5])) else panic("no floor")
+  expect floor.start.snr == 6 and floor.end.snr == 9
+}
