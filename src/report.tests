@@ -1,4 +1,5 @@
 import ./code { Block, parity_blocks }
+import ./crystal { Decibels }
 
 fn tiny_code() -> Code {
   shifts = [0, 5, 20]
@@ -44,6 +45,21 @@ test "a floor is reported with its bounds and both slopes" {
   expect finding_text(:seen(floor.Floor { start, end, fall: 0.8, earlier_fall: 3.0 })).lines() == [
     "Floor at 6.00 dB, 4.90e-02 to 1.77e-01. Since 5.00 dB, failures fell by at most",
     "  0.80 decades per dB, after falling by 3.00 or more.",
+  ]
+}
+
+// These counts are from a run of rate 8/9 with a blur of 0.25. A sweep from 10 dB finds its floor.
+test "a sweep that lies wholly on a floor says that it can't show one" {
+  pages = [93_627, 100_000, 100_000, 100_000, 95_992, 100_000, 100_000, 100_000, 100_000]
+  failures = [100, 77, 87, 82, 100, 81, 68, 79, 68]
+  curve = List.filled_by(9, i => Point {
+    snr: Decibels.units(2600 + 50 * i),
+    tally: Tally { pages: pages[i], failures: failures[i] },
+  })
+
+  expect curve_table(tiny_code(), curve).lines()[10..] == [
+    "  Failures weren't shown to fall a hundredfold, so this sweep can't show a floor.",
+    "  At 30.00 dB, any floor is under 8.62e-04.",
   ]
 }
 
