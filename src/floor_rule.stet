@@ -25,6 +25,12 @@ pub spec fn is_waterfall(curve: Curve, top: Point, bottom: Point) -> Bool {
   top.snr < bottom.snr and joint_bounds(curve, top).low >= 100.0 * joint_bounds(curve, bottom).high
 }
 
+pub spec fn has_waterfall(curve: Curve) -> Bool {
+  any top in curve {
+    any bottom in curve { is_waterfall(curve, top, bottom) }
+  }
+}
+
 pub spec fn is_waterfall_before(curve: Curve, top: Point, bottom: Point, start: Point) -> Bool {
   is_waterfall(curve, top, bottom) and bottom.snr <= start.snr
 }

@@ -90,6 +90,20 @@ pub fn curve_table(code: Code, curve: Curve) -> Text {
   claim last indented_table returned laid_out
     and result.starts_with(laid_out + "  Floor at ") == floor_rule.has_floor(curve)
 
+  // Otherwise it gets the cleanest level's upper bound, and says whether it could have shown one.
+  spec cleanest = curve[curve.size - 1]
+  spec bound = scientific(bounds.of(cleanest.tally, usual_risk).high, :up)
+  spec reason = if floor_rule.has_waterfall(curve) {
+    "No floor was shown."
+  } else {
+    "Failures weren't shown to fall a hundredfold, so this sweep can't show a floor.\n "
+  }
+
+  claim if not floor_rule.has_floor(curve) {
+    last indented_table returned laid_out
+      and result == laid_out + "  {reason} At {cleanest.snr} dB, any floor is under {bound}.\n"
+  }
+
   var rows: List<List<Text>> = [
     ["SNR dB", "pages", "failed", "silent", "page failure rate", "95% bounds", "bit error rate"],
   ]

@@ -63,6 +63,19 @@ test "a sweep that lies wholly on a floor says that it can't show one" {
   ]
 }
 
+test "and so does any sweep that stays level, whatever its height and however many levels it has" {
+  (levels, failures) = (each(1, 2, 40), each(0, 1, 80, 1000))
+  curve = List.filled_by(levels, i => Point {
+    snr: Decibels.units(600 + 50 * i),
+    tally: Tally { pages: 1000, failures },
+  })
+
+  [reason, bound] =
+    curve_table(tiny_code(), curve).lines()[levels + 1..] else panic("not two lines")
+  expect reason.ends_with("so this sweep can't show a floor.")
+  expect (bound.trim_suffix(".").words().last()?.to_float() else 0.0) > 0.0
+}
+
 fn is_shown_above_zero(number: F64) -> Bool {
   Rounding.all.all(rounding => scientific(number, rounding)[0] is '1'..='9')
 }
