@@ -24,6 +24,7 @@
 11. The CSV has one line for each row of the report's tables of levels for the same options, with
     that row's own counts, on any number of threads.
 12. I'm told of a floor exactly when the table's joint bounds show one, by the rule in README.md.
+13. A table with no floor reported gives me an upper bound, and never zero.
 
 ## Other rules that a user would notice
 - The target is the share of pages that fail at `--snr`.

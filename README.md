@@ -47,9 +47,14 @@ gives the end's own bounds, and those two slopes:
     Floor at 7.50 dB, 6.18e-07 to 8.77e-06. Since 7.00 dB, failures fell by at most
     3.99 decades per dB, after falling by 5.54 or more.
 
-A table with no floor gets its cleanest level's upper bound:
+A table with a waterfall and no floor gets its cleanest level's own upper bound:
 
     No floor was shown. At 12.00 dB, any floor is under 3.69e-05.
+
+So does one with no waterfall, but it might lie wholly on a floor, so it says that it can't tell:
+
+    Failures weren't shown to fall a hundredfold, so this sweep can't show a floor.
+    At 30.00 dB, any floor is under 8.62e-04.
 
 ## Plotting
 `--csv` prints a sweep as comma-separated values, in place of the report.
@@ -174,6 +179,8 @@ Proved, of the counts and a sweep's report:
   too.
 - A table is followed by a floor exactly when its joint bounds show one, by the rule above. The floor
   that's found is the one that the rule names, with the rule's two slopes.
+- Any other table is followed by its cleanest level's upper bound. It says "No floor was shown" if it
+  has a waterfall, and otherwise that it can't show a floor.
 - Every error rate or bound in the report is above zero before it's rounded. A level with no
   failures, and a floor that wasn't seen, each get an upper bound.
 

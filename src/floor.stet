@@ -32,6 +32,8 @@ pub type Finding =
   | seen(Floor)
   // The failure rate at the cleanest level is no higher than this.
   | unseen(snr: Snr, at_most: F64)
+  // The same, but with no waterfall, the whole sweep might lie on a floor.
+  | no_waterfall(snr: Snr, at_most: F64)
 
 pub fn find(curve: Curve) -> Finding {
   // A floor is reported exactly when the joint bounds show one.
@@ -49,9 +51,11 @@ pub fn find(curve: Curve) -> Finding {
 
   // Otherwise it gets the cleanest level's upper bound, which is never zero.
   spec cleanest = curve[curve.size - 1]
-  claim if result is :unseen(snr, at_most) {
+  claim if result is :unseen(snr, at_most) | :no_waterfall(snr, at_most) {
     snr == cleanest.snr and at_most == bounds.of(cleanest.tally, usual_risk).high and at_most > 0.0
   }
+
+  claim (result is :no_waterfall(_, _)) == not floor_rule.has_waterfall(curve)
 
   // Each level is another chance to be unlucky, so these bounds hold for all of them at once.
   limits = curve.map(point => bounds.of(point.tally, risk_for_each(curve.size)))
@@ -72,7 +76,8 @@ pub fn find(curve: Curve) -> Finding {
   }
 
   last = curve[curve.size - 1]
-  :unseen(last.snr, bounds.of(last.tally, usual_risk).high)
+  at_most = bounds.of(last.tally, usual_risk).high
+  if steepest is none { :no_waterfall(last.snr, at_most) } else { :unseen(last.snr, at_most) }
 }
 
 type WaterfallSlope = F64 where it > 0.0

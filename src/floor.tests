@@ -36,12 +36,12 @@ test "a floor that's too rare to observe gets only an upper bound" {
 }
 
 test "these aren't floors" {
-  expect find(curve_of([1_000_000, 1_000_000, 999_000])) is :unseen(_, _)  // It never fell.
+  expect find(curve_of([1_000_000, 1_000_000, 999_000])) is :no_waterfall(_, _)  // It never fell.
   expect find(curve_of([100_000, 10_000, 1000, 100, 10])) is :unseen(_, _)  // It's still falling.
   expect find(curve_of([1_000_000, 10_000, 300])) is :unseen(_, _)  // It has only eased a little.
   expect find(curve_of([1000, 1, 1])) is :unseen(_, _)  // Two pages are too few to tell.
-  expect find(curve_of([0, 0, 0])) is :unseen(_, _)
-  expect find(curve_of([7])) is :unseen(_, _)
+  expect find(curve_of([0, 0, 0])) is :no_waterfall(_, _)
+  expect find(curve_of([7])) is :no_waterfall(_, _)
 }
 
 // These counts are from a run of rate 1/2 with no blur, in steps of 0.01 dB.
@@ -56,7 +56,7 @@ test "a fine sweep's scatter isn't a floor" {
     tally: Tally { pages: 100, failures: failures[i] },
   })
 
-  expect find(curve) is :unseen(_, _)
+  expect find(curve) is :no_waterfall(_, _)
 }
 
 // Draws a sweep in steps of 0.15 dB from these true rates. Each level ends at its 30th failure.
@@ -101,7 +101,7 @@ test "a waterfall that goes on as before after a jump isn't a floor" {
     tally: Tally { pages: 20_000, failures: failures[i] },
   })
 
-  expect find(curve) is :unseen(_, _)
+  expect find(curve) is :no_waterfall(_, _)
 }
 
 test "a waterfall gets no floor from a threefold jump either way, wherever that is" {
@@ -200,7 +200,7 @@ test "a waterfall may be as narrow as the sweep's step, but a floor spans half a
 }
 
 test "it's the bounds that have to fall a hundredfold, and not the estimates" {
-  expect find_in([(500, 100_000), (600, 950), (700, 950)]) is :unseen(_, _)
+  expect find_in([(500, 100_000), (600, 950), (700, 950)]) is :no_waterfall(_, _)
   expect find_in([(500, 100_000), (600, 900), (700, 900)]) is :seen(_)
 }
 

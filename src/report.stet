@@ -5,7 +5,7 @@ import ./bounds { Bounds, usual_risk }
 import ./builder { Shape }
 import ./choice { Candidate, Target, Verdict }
 import ./code { Code, word_bits }
-import ./crystal { Crystal, least_error_rate }
+import ./crystal { Crystal, Snr, least_error_rate }
 import ./cycles
 import ./floor { Curve, Finding, Point }
 import ./floor_rule
@@ -141,13 +141,17 @@ fn point_row(code: Code, point: Point) -> List<Text> {
 }
 
 fn finding_text(finding: Finding) -> Text {
-  proved require if finding is :unseen(_, at_most) { at_most > 0.0 }
+  proved require if finding is :unseen(_, at_most) | :no_waterfall(_, at_most) { at_most > 0.0 }
   claim result.starts_with("Floor at ") == (finding is :seen(_))
-  claim if finding is :unseen(_, at_most) { result.ends_with("under {scientific(at_most, :up)}.") }
+  claim if finding is :unseen(_, at_most) | :no_waterfall(_, at_most) {
+    result.ends_with("under {scientific(at_most, :up)}.")
+  }
 
   match finding {
-    :unseen(snr, at_most) =>
-      "No floor was shown. At {snr} dB, any floor is under {scientific(at_most, :up)}."
+    :unseen(snr, at_most) => "No floor was shown. {floor_bound(snr, at_most)}"
+    :no_waterfall(snr, at_most) =>
+      "Failures weren't shown to fall a hundredfold, so this sweep can't show a floor.\n"
+        + "  {floor_bound(snr, at_most)}"
     :seen(found) => {
       level = bounds_text(bounds.of(found.end.tally, usual_risk))
       (fall, earlier_fall) = (slope_text(found.fall, :up), slope_text(found.earlier_fall, :down))
@@ -155,6 +159,12 @@ fn finding_text(finding: Finding) -> Text {
         + "  {fall} decades per dB, after falling by {earlier_fall} or more."
     }
   }
+}
+
+fn floor_bound(snr: Snr, at_most: F64) -> Text {
+  proved require at_most > 0.0
+
+  "At {snr} dB, any floor is under {scientific(at_most, :up)}."
 }
 
 pub fn conclusion(options: Options, candidates: [Candidate]) -> Text {

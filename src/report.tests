@@ -22,8 +22,18 @@ test "a level with no failures gets a bound and no estimate" {
     "  SNR dB  pages  failed  silent  page failure rate            95% bounds  bit error rate",
     "    5.00    100      10       2           1.00e-01  4.90e-02 to 1.77e-01        5.00e-03",
     "    6.00  1,000       0       0                  -        under 3.69e-03               -",
-    "  No floor was shown. At 6.00 dB, any floor is under 3.69e-03.",
+    "  Failures weren't shown to fall a hundredfold, so this sweep can't show a floor.",
+    "  At 6.00 dB, any floor is under 3.69e-03.",
   ]
+}
+
+test "a waterfall with no floor after it gets a bound" {
+  curve: Curve = [
+    Point { snr: 5, tally: Tally { pages: 100, failures: 100 } },
+    Point { snr: 6, tally: Tally { pages: 1000 } },
+  ]
+  expect curve_table(tiny_code(), curve).lines()[3..]
+    == ["  No floor was shown. At 6.00 dB, any floor is under 3.69e-03."]
 }
 
 fn csv_at(tally: Tally) -> Text { csv_lines(tiny_code(), 3, [Point { snr: 6, tally }]) }
