@@ -45,7 +45,8 @@
 - If the crystal misreads too few bits for its tables to resolve, the report says "under 7.46e-09".
 - A search says nothing of floors.
 - Bounds are printed to three digits and a floor's slopes to two places, both rounded outward. The
-  target is printed exactly. Verdicts use the unrounded bounds.
+  target is printed exactly. Verdicts and floors use the unrounded numbers, so a floor's printed fall
+  can be over three quarters of the printed one before it.
 - The pages that are advised for an undecided code are just enough if no more of them fail.
 - `--threads` can only lower the number of threads, from one for each core.
 - In a search's later rounds, a limit that would pass 2^63 - 1 stays there. That's the most that an

@@ -56,6 +56,13 @@ So does one with no waterfall, but it might lie wholly on a floor, so it says th
     Failures weren't shown to fall a hundredfold, so this sweep can't show a floor.
     At 30.00 dB, any floor is under 8.62e-04.
 
+No rule can always tell a floor from a pause, and this one has its limits:
+- **A real floor can go unreported** for want of pages, when it's above 1e-02, or when the sweep
+  starts too clean. Raise `--pages` and `--failures`, or lower `--from`. Above 1e-02, failures have no
+  room to fall a hundredfold first, so read the table.
+- **A floor's height** is only the failure rate at the level that's named. So it varies with the
+  sweep, and failures may go on falling beyond it.
+
 ## Plotting
 `--csv` prints a sweep as comma-separated values, in place of the report.
 
@@ -231,6 +238,8 @@ Only tested:
 - The builder finds codes of the weight that you asked for, with the same shifts as a plain search.
 - The sweep has each step from `--from` to `--to`, and each level's seed depends on yours.
 - The count of six-cycles.
+- That the rule for floors picks out the right curves: scatter or one threefold drop in a steady fall
+  gets none, and a real bend gets one. So are the levels, bounds and slopes in a floor's two lines.
 - The rest of the report: the estimates and bounds beside nonzero counts, the table of verdicts, the
   advice, the columns, that each table and its line about floors are printed, that bounds are rounded
   outward, and that a number above zero is never rounded to zero in print.
