@@ -1,10 +1,7 @@
 # Notes
 
 ## Open questions
-- Are empty fields right for a rate that the CSV never observed? Dividing as its ticket says would
-  print `0.00e+00` at a level with no failures, which rule 7 forbids. So that line leaves
-  `page_failure_rate`, `low_95` and `bit_error_rate` empty, and gives only `high_95`, as the report
-  does. A `low_95` of zero would be true, but SPEC.md gives what's too rare "only an upper bound".
+None.
 
 ## What must always hold
 1. Every page that I write satisfies all of its code's parity checks, and holds my data unchanged.
