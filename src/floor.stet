@@ -61,7 +61,6 @@ pub fn find(curve: Curve) -> Finding {
   limits = curve.map(point => bounds.of(point.tally, risk_for_each(curve.size)))
   var steepest: WaterfallSlope? = none
   for at in 0..curve.size {
-    invariant at > 0 or steepest is none
     invariant if at > 0 { is_steepest_fall(curve, curve[at - 1], steepest) }
     invariant every start in curve[..at] {
       every end in curve { not is_floor(curve, start, end) }

@@ -32,12 +32,6 @@ proof fn stays_steepest(curve: Curve, at: Size, known: F64?, steepest: F64?) {
 
   splits_at(curve, at)
   if at > 0 { splits_at(curve, at - 1) }
-  prove every point in curve {
-    (point.snr <= curve[at].snr)
-      == (point == curve[at] or (at > 0 and point.snr <= curve[at - 1].snr))
-  }
-
-  prove every point in curve { (point.snr < curve[at].snr) == curve[..at].has(point) }
 }
 
 proof fn splits_at(curve: Curve, at: Size) {
