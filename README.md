@@ -238,8 +238,9 @@ Only tested:
 - The builder finds codes of the weight that you asked for, with the same shifts as a plain search.
 - The sweep has each step from `--from` to `--to`, and each level's seed depends on yours.
 - The count of six-cycles.
-- That the rule for floors picks out the right curves: scatter or one threefold drop in a steady fall
-  gets none, and a real bend gets one. So are the levels, bounds and slopes in a floor's two lines.
+- That the rule for floors picks out the right curves. A steady fall seldom gets one from scatter, and
+  gets none from one threefold drop. A real bend gets one, given pages enough.
+- That a floor's two lines print the levels, bounds and slopes of the floor that was found.
 - The rest of the report: the estimates and bounds beside nonzero counts, the table of verdicts, the
   advice, the columns, that each table and its line about floors are printed, that bounds are rounded
   outward, and that a number above zero is never rounded to zero in print.

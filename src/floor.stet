@@ -55,6 +55,7 @@ pub fn find(curve: Curve) -> Finding {
     snr == cleanest.snr and at_most == bounds.of(cleanest.tally, usual_risk).high and at_most > 0.0
   }
 
+  // Only a sweep with a waterfall can tell.
   claim (result is :no_waterfall(_, _)) == not floor_rule.has_waterfall(curve)
 
   // Each level is another chance to be unlucky, so these bounds hold for all of them at once.
