@@ -9,19 +9,17 @@ None.
 3. A page that comes back as anything but what I wrote counts as a failure, even if the decoder
    calls it good.
 4. No code that I'm offered has a cycle of length four.
-5. One seed gives me the same counts on any number of threads.
-6. I'm only recommended a code that's shown to meet my target, and no leaner one was shown to.
-7. A rate or a floor that's too rare to observe gets an upper bound, and is never reported as zero.
+5. One seed gives me the same counts on any number of threads, in a sweep, a CSV or a search.
+6. I'm only recommended a code that's shown to meet my target, and no leaner one was shown to. A
+   search tries every leaner candidate first.
+7. A rate that's too rare to observe gets an upper bound, and so does any table with no floor
+   reported. Neither is ever reported as zero.
 8. I can check any measured row of a search: an ordinary run with that rate, weight and level, that
-   round's limits and my other options gives the same code and the same counts, on any number of
-   threads.
-9. A search only recommends a code that's shown to meet my target, after trying every leaner
-   candidate and finding none that is.
-10. The margin never includes or passes over a step that wasn't shown to meet the target.
-11. The CSV has one line for each row of the report's tables of levels for the same options, with
-    that row's own counts, on any number of threads.
-12. I'm told of a floor exactly when the table's joint bounds show one, by the rule in README.md.
-13. A table with no floor reported gives me an upper bound, and never zero.
+   round's limits and my other options gives the same code and the same counts.
+9. The margin never includes or passes over a step that wasn't shown to meet the target.
+10. The CSV has one line for each row of the report's tables of levels for the same options, with
+    that row's own counts.
+11. I'm told of a floor exactly when the table's joint bounds show one, by the rule in README.md.
 
 ## Other rules that a user would notice
 - The target is the share of pages that fail at `--snr`.
