@@ -7,8 +7,8 @@ part proofs/floor
 
 import ./bounds { Bounds, risk_for_each, usual_risk }
 import ./crystal { Decibels, Snr }
+import ./curve { Curve, Point }
 import ./floor_rule { greatest_fall, is_floor, is_steepest_fall, is_waterfall, least_fall }
-import ./trials { Tally }
 
 // Readings are rounded, so failures can jump threefold at the level where one rounds the other way.
 // In a smaller fall or over a shorter stretch than these, a jump would pass for a slope.
@@ -17,12 +17,6 @@ const min_floor_width: Decibels = 0.5
 
 // A floor's slope is under this share of the waterfall's.
 const max_slope_share = 0.75
-
-pub data Point { snr: Snr, tally: Tally } where tally.pages > 0
-
-// From the noisiest level to the cleanest.
-pub type Curve = List<Point>
-  where it.size > 0 and every i in 1..it.size { it[i - 1].snr < it[i].snr }
 
 // Between the two points, failures fall by at most `fall` decades per dB. In the steepest waterfall
 // before them, they fell by at least `earlier_fall`.

@@ -1,5 +1,6 @@
 import random
 import ./crystal { Decibels }
+import ./trials { Tally }
 
 // Returns a sweep from 5 dB, in steps of 1 dB, with these failures in a million pages.
 fn curve_of(failures: [Int]) -> Curve {

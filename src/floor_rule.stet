@@ -1,7 +1,7 @@
 // What counts as a floor, defined over every pair of levels. This is what `floor.find` is proved to
 // work out, so it takes no number or formula from there, and none of it is built into the program.
 import ./bounds { Bounds }
-import ./floor { Curve, Point }
+import ./curve { Curve, Point }
 
 pub spec fn joint_bounds(curve: Curve, point: Point) -> Bounds {
   bounds.of(point.tally, 0.05 / F64(curve.size))

@@ -6,8 +6,9 @@ import ./builder { Shape }
 import ./choice { Candidate, Target, Verdict }
 import ./code { Code, word_bits }
 import ./crystal { Crystal, Snr, least_error_rate }
+import ./curve { Curve, Point }
 import ./cycles
-import ./floor { Curve, Finding, Point }
+import ./floor { Finding }
 import ./floor_rule
 import ./margin { Margin }
 import ./options { Options }

@@ -3,8 +3,8 @@ import parallel
 import random
 import ./code { Code }
 import ./crystal { Crystal, Snr }
+import ./curve { Curve, Point }
 import ./experiment { Experiment }
-import ./floor { Curve, Point }
 import ./trials { Effort, Tally }
 
 // The crystal at one level of noise.
