@@ -23,18 +23,20 @@ claim never uses printf.format_double except [report.scientific]
 
 fn build_candidates(options: Options) -> List<Code> {
   claim if succeeds {
-    result.size == options.shapes().size and every at, code in result {
+    result.size == sweep.shapes(options).size and every at, code in result {
       code.words * word_bits == options.page_bits
-        and code.parity_words() == options.shapes()[at].layers
+        and code.parity_words() == sweep.shapes(options)[at].layers
     }
   }
 
   // A search builds its codes by the same call, so an ordinary run can check its rows.
   claim if succeeds {
-    every at, code in result { builder.build(options.shapes()[at], options.seed) == code }
+    every at, code in result {
+      builder.build(sweep.shapes(options)[at], options.seed) == code
+    }
   }
 
-  parallel.map(options.shapes(), shape => {
+  parallel.map(sweep.shapes(options), shape => {
     builder.build(shape, options.seed) else fail Unusable { message: report.no_code_found(shape) }
   })
 }
@@ -42,13 +44,13 @@ fn build_candidates(options: Options) -> List<Code> {
 fn run_sweep(options: Options) {
   // Each code's table has every level of the sweep.
   claim before report.curve_table(_, curve) {
-    curve.size == options.levels().size
-      and every at, level in options.levels() { curve[at].snr == level.snr }
+    curve.size == sweep.levels(options).size
+      and every at, level in sweep.levels(options) { curve[at].snr == level.snr }
   }
 
   // Each code's table has that code's own counts.
   claim before report.curve_table(code, curve) {
-    every point in curve { options.is_tally_of(code, point.snr, point.tally) }
+    every point in curve { sweep.is_tally_of(options, code, point.snr, point.tally) }
   }
 
   // The conclusion is drawn from every code's counts at the crystal's own level.
@@ -58,7 +60,7 @@ fn run_sweep(options: Options) {
       and candidates.size == codes.size
       and every at, code in codes {
         candidates[at].parity_words == code.parity_words()
-          and options.is_tally_of(code, options.snr, candidates[at].tally)
+          and sweep.is_tally_of(options, code, options.snr, candidates[at].tally)
       }
   }
 
@@ -69,7 +71,7 @@ fn run_sweep(options: Options) {
   }
 
   codes = build_candidates(options)
-  levels = options.levels()
+  levels = sweep.levels(options)
 
   // A long run shows each code's results as soon as they're known.
   io.write_stdout(report.introduction(options))
@@ -77,7 +79,7 @@ fn run_sweep(options: Options) {
   for at, code in codes {
     invariant candidates.size == at and every done, each in candidates {
       each.parity_words == codes[done].parity_words()
-        and options.is_tally_of(codes[done], options.snr, each.tally)
+        and sweep.is_tally_of(options, codes[done], options.snr, each.tally)
     }
 
     io.write_stdout("\n" + report.code_heading(code))
@@ -98,9 +100,9 @@ fn run_csv(options: Options) {
   // Each code's lines have the levels and the counts that `run_sweep` claims for its table.
   claim before report.csv_lines(code, weight, curve) {
     weight == options.sweep_weight()
-      and curve.size == options.levels().size
-      and every at, level in options.levels() {
-        curve[at].snr == level.snr and options.is_tally_of(code, level.snr, curve[at].tally)
+      and curve.size == sweep.levels(options).size
+      and every at, level in sweep.levels(options) {
+        curve[at].snr == level.snr and sweep.is_tally_of(options, code, level.snr, curve[at].tally)
       }
   }
 
@@ -117,7 +119,7 @@ fn run_csv(options: Options) {
   claim if succeeds { is_csv_printed() }
 
   codes = build_candidates(options)
-  levels = options.levels()
+  levels = sweep.levels(options)
 
   io.write_stdout(report.csv_heading)
   for at, code in codes {

@@ -1,14 +1,11 @@
-// The command line, and the codes and the levels of noise that it asks for.
+// The command line, and its defaults.
 import cli
-import parallel
 import ./builder { Shape }
 import ./choice { Target }
-import ./code { Code, min_layers, word_bits }
-import ./crystal { Blur, Crystal, Decibels, Snr }
-import ./experiment { Experiment }
+import ./code { min_layers, word_bits }
+import ./crystal { Blur, Decibels, Snr }
 import ./rate { Rate }
-import ./sweep { Level }
-import ./trials { Count, Effort, Tally }
+import ./trials { Count, Effort }
 
 // The time that it takes to build a code grows with the square of each of these two.
 type PageBits = Int
@@ -74,72 +71,18 @@ const default_step: Step = 0.5
 
 const default_margin_step: Step = 0.1
 
-const default_rates = [
-  Rate { data: 1, total: 2 },
-  Rate { data: 2, total: 3 },
-  Rate { data: 3, total: 4 },
-  Rate { data: 5, total: 6 },
-  Rate { data: 8, total: 9 },
-]
-
 pub fn Options.words(self) -> Size { @page_bits / word_bits }
 pub fn Options.sweep_weight(self) -> Size { @weight else default_weight }
+pub fn Options.sweep_from(self) -> Snr { @from else default_from }
+pub fn Options.sweep_to(self) -> Snr { @to else default_to }
+pub fn Options.sweep_step(self) -> Step { @step else default_step }
 pub fn Options.margin_step(self) -> Step { @step else default_margin_step }
 
 pub fn Options.effort(self) -> Effort {
   Effort { pages: @pages, failures: @failures, iterations: @iterations }
 }
 
-// Whether these are the counts that the options call for, for this code at this level.
-pub spec fn Options.is_tally_of(self, code: Code, snr: Snr, tally: Tally) -> Bool {
-  effort = Effort { pages: @pages, failures: @failures, iterations: @iterations }
-  Experiment {
-    code,
-    crystal: Crystal.new(snr, @blur),
-    iterations: @iterations,
-    seed: sweep.seed_for(code, snr, @seed),
-  }.is_measured(effort, 0, tally)
-}
-
-// Returns the sweep's levels from the noisiest to the cleanest. The crystal's own is always one.
-pub fn Options.levels(self) -> List<Level> {
-  claim any level in result { level.snr == @snr }
-  claim every level in result { identical(level.crystal, Crystal.new(level.snr, @blur)) }
-
-  (from, to, step) = (@from else default_from, @to else default_to, @step else default_step)
-  var snrs: List<Snr> = [@snr]
-  for steps in 0..=(to - from).units / step.units { snrs.push_unique(from + step * steps) }
-  parallel.map(snrs.sorted(), snr => Level { snr, crystal: Crystal.new(snr, @blur) })
-}
-
-// Returns the candidates' shapes, from the most parity to the least, with no repeats.
-pub fn Options.shapes(self) -> List<Shape> {
-  claim if succeeds {
-    every shape in result {
-      shape.words * word_bits == @page_bits and shape.weight == @sweep_weight()
-    }
-  }
-
-  // A rate that was dropped here might have been the leanest to meet the target.
-  spec asked = if @rates.is_empty() { default_rates[..] } else { @rates[..] }
-  claim if succeeds {
-    every rate in asked {
-      any shape in result { rate.rounds_to(shape.layers, shape.words) }
-    }
-  }
-
-  claim if succeeds {
-    every shape in result {
-      any rate in asked { rate.rounds_to(shape.layers, shape.words) }
-    }
-  }
-
-  rates = if @rates.is_empty() { default_rates[..] } else { @rates[..] }
-  var shapes = List<Shape>()
-  for rate in rates { shapes.push_unique(@shape_at(rate, @sweep_weight())) }
-  shapes.sorted_by(shape => -shape.layers)
-}
-
+// Returns the shape that a --rate stands for, or refuses a rate that doesn't fit the page.
 pub fn Options.shape_at(self, rate: Rate, weight: Size) -> Shape {
   claim if succeeds {
     every parity: Int {

@@ -32,7 +32,7 @@ pub spec fn Measurement.is_of(self, options: Options, code: Code, candidate_coun
         failures: min(options.failures * scale, Int.max_value()),
       }
 
-      ordinary.is_tally_of(code, @snr, @tally)
+      sweep.is_tally_of(ordinary, code, @snr, @tally)
         and (scale == 100 or @bounds.high <= options.target or @bounds.low > options.target)
     }
 }
