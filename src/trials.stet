@@ -33,8 +33,6 @@ const max_round_pages = 1024 * max_batch_pages
 
 pub fn measure(code: Code, crystal: Crystal, effort: Effort, seed: u64) -> Tally {
   spec experiment = Experiment { code, crystal, iterations: effort.iterations, seed }
-  claim 1 <= result.pages <= effort.pages and result.failures <= effort.failures
-  claim result.pages == effort.pages or result.failures == effort.failures
   claim experiment.is_measured(effort, 0, result)
 
   detector = Detector.new(crystal)
@@ -201,9 +199,6 @@ fn differing_bits(a: [u64], b: [u64]) -> Size {
 
   bits
 }
-
-// The share of the pages that failed.
-pub fn Tally.rate(self) -> F64 { F64(@failures) / F64(@pages) }
 
 fn Trial.tally(self) -> Tally {
   claim result.pages == 1 and result.failures == if @outcome is :recovered { 0 } else { 1 }
