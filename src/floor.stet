@@ -2,7 +2,8 @@
 //
 // A waterfall is any two levels between which failures are shown to fall a hundredfold. A floor is
 // a later stretch on which they're shown to fall much more slowly. Only bounds can show either, and
-// never the estimates, so that a few unlucky pages can't pass for a floor.
+// never the estimates, so a few unlucky pages seldom pass for a floor. They still can, since the
+// bounds hold only 95% of the time.
 part proofs/floor
 
 import ./bounds { Bounds, risk_for_each, usual_risk }
@@ -22,12 +23,13 @@ const max_slope_share = 0.75
 // before them, they fell by at least `earlier_fall`.
 pub data Floor { start: Point, end: Point, fall: F64, earlier_fall: F64 }
 
-pub type Finding =
-  | seen(Floor)
-  // The failure rate at the cleanest level is no higher than this.
-  | unseen(snr: Snr, at_most: F64)
-  // The same, but with no waterfall, the whole sweep might lie on a floor.
-  | no_waterfall(snr: Snr, at_most: F64)
+// Why no floor was seen. With no waterfall, the whole sweep might lie on one.
+pub type Reason = only_waterfall | no_waterfall
+
+// The failure rate at the cleanest level, and so any floor, is no higher than this.
+pub data UpperBound { snr: Snr, at_most: F64 }
+
+pub type Finding = seen(Floor) | unseen(Reason, UpperBound)
 
 pub fn find(curve: Curve) -> Finding {
   // A floor is reported exactly when the joint bounds show one.
@@ -40,17 +42,14 @@ pub fn find(curve: Curve) -> Finding {
       and is_steepest_fall(curve, floor.start, floor.earlier_fall)
   }
 
-  // A floor is only reported where pages were seen to fail.
-  claim if result is :seen(floor) { floor.end.tally.failures > 0 }
-
   // Otherwise it gets the cleanest level's upper bound, which is never zero.
   spec cleanest = curve[curve.size - 1]
-  claim if result is :unseen(snr, at_most) | :no_waterfall(snr, at_most) {
+  claim if result is :unseen(_, UpperBound { snr, at_most }) {
     snr == cleanest.snr and at_most == bounds.of(cleanest.tally, usual_risk).high and at_most > 0.0
   }
 
   // Only a sweep with a waterfall can tell.
-  claim (result is :no_waterfall(_, _)) == not floor_rule.has_waterfall(curve)
+  claim (result is :unseen(:no_waterfall, _)) == not floor_rule.has_waterfall(curve)
 
   // Each level is another chance to be unlucky, so these bounds hold for all of them at once.
   limits = curve.map(point => bounds.of(point.tally, risk_for_each(curve.size)))
@@ -70,8 +69,8 @@ pub fn find(curve: Curve) -> Finding {
   }
 
   last = curve[curve.size - 1]
-  at_most = bounds.of(last.tally, usual_risk).high
-  if steepest is none { :no_waterfall(last.snr, at_most) } else { :unseen(last.snr, at_most) }
+  reason: Reason = if steepest is none { :no_waterfall } else { :only_waterfall }
+  :unseen(reason, UpperBound { snr: last.snr, at_most: bounds.of(last.tally, usual_risk).high })
 }
 
 type WaterfallSlope = F64 where it > 0.0

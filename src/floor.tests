@@ -32,17 +32,24 @@ test "failures that come back after a clean level are a floor" {
 }
 
 test "a floor that's too rare to observe gets only an upper bound" {
-  :unseen(snr, at_most) = find(curve_of([900_000, 1000, 0, 0])) else panic("a floor")
-  expect snr == 8 and 3.68e-6 < at_most < 3.69e-6
+  :unseen(:only_waterfall, bound) = find(curve_of([900_000, 1000, 0, 0])) else panic("a floor")
+  expect bound.snr == 8 and 3.68e-6 < bound.at_most < 3.69e-6
 }
 
 test "these aren't floors" {
-  expect find(curve_of([1_000_000, 1_000_000, 999_000])) is :no_waterfall(_, _)  // It never fell.
-  expect find(curve_of([100_000, 10_000, 1000, 100, 10])) is :unseen(_, _)  // It's still falling.
-  expect find(curve_of([1_000_000, 10_000, 300])) is :unseen(_, _)  // It has only eased a little.
-  expect find(curve_of([1000, 1, 1])) is :unseen(_, _)  // Two pages are too few to tell.
-  expect find(curve_of([0, 0, 0])) is :no_waterfall(_, _)
-  expect find(curve_of([7])) is :no_waterfall(_, _)
+  // It never fell.
+  expect find(curve_of([1_000_000, 1_000_000, 999_000])) is :unseen(:no_waterfall, _)
+
+  // It's still falling.
+  expect find(curve_of([100_000, 10_000, 1000, 100, 10])) is :unseen(:only_waterfall, _)
+
+  // It has only eased a little.
+  expect find(curve_of([1_000_000, 10_000, 300])) is :unseen(:only_waterfall, _)
+
+  // Two pages are too few to tell.
+  expect find(curve_of([1000, 1, 1])) is :unseen(:only_waterfall, _)
+  expect find(curve_of([0, 0, 0])) is :unseen(:no_waterfall, _)
+  expect find(curve_of([7])) is :unseen(:no_waterfall, _)
 }
 
 // These counts are from a run of rate 1/2 with no blur, in steps of 0.01 dB.
@@ -57,7 +64,7 @@ test "a fine sweep's scatter isn't a floor" {
     tally: Tally { pages: 100, failures: failures[i] },
   })
 
-  expect find(curve) is :no_waterfall(_, _)
+  expect find(curve) is :unseen(:no_waterfall, _)
 }
 
 // Draws a sweep in steps of 0.15 dB from these true rates. Each level ends at its 30th failure.
@@ -102,7 +109,7 @@ test "a waterfall that goes on as before after a jump isn't a floor" {
     tally: Tally { pages: 20_000, failures: failures[i] },
   })
 
-  expect find(curve) is :no_waterfall(_, _)
+  expect find(curve) is :unseen(:no_waterfall, _)
 }
 
 test "a waterfall gets no floor from a threefold jump either way, wherever that is" {
@@ -113,7 +120,7 @@ test "a waterfall gets no floor from a threefold jump either way, wherever that 
     Point { snr: Decibels.units(500 + gap * i), tally: Tally { pages, failures: 300 } }
   })
 
-  expect find(curve) is :unseen(_, _)
+  expect find(curve) is :unseen(:only_waterfall, _)
 }
 
 // Returns a run's sweep, whose first level and step are in hundredths of a dB.
@@ -131,7 +138,7 @@ test "a few unlucky pages aren't a floor" {
     [10_000, 10_000, 10_014, 10_263, 11_899, 18_734, 39_081, 91_841] + List.filled(17, 100_000)
   failures =
     List.filled(8, 10_000) + [3910, 1876, 1021, 571, 301, 186, 83, 39, 34, 10, 8, 3, 2, 1, 0, 0, 0]
-  expect find(run_of(600, 25, pages, failures)) is :unseen(_, _)
+  expect find(run_of(600, 25, pages, failures)) is :unseen(:only_waterfall, _)
 }
 
 // These counts are from a run of rate 1/6 with a blur of 0.2. The drop is at 2.5 dB.
@@ -140,7 +147,7 @@ test "a steady fall after one drop isn't a floor" {
     106, 116, 129, 137, 186, 709, 948, 1505, 1690, 2495, 2789, 3446, 4608, 4534, 7342, 7692, 10_487,
     11_816, 20_231, 25_305, 33_174, 40_873, 42_179, 69_256, 67_393, 97_428,
   ]
-  expect find(run_of(200, 10, pages, List.filled(26, 100))) is :unseen(_, _)
+  expect find(run_of(200, 10, pages, List.filled(26, 100))) is :unseen(:only_waterfall, _)
 }
 
 // These counts are from a run of rate 1/3 and weight 2, with a blur of 0.22.
@@ -150,7 +157,7 @@ test "a slow fall that isn't shown to get any slower has no floor" {
     8535, 7174, 5934, 4971, 4355, 3705, 3226, 2643, 2226, 2064, 1627, 1343, 1237, 1015, 939, 934,
     690, 551, 454, 383, 329, 280, 232, 205, 183, 164, 133, 111, 114, 104, 83,
   ]
-  expect find(run_of(550, 25, pages, failures)) is :unseen(_, _)
+  expect find(run_of(550, 25, pages, failures)) is :unseen(:only_waterfall, _)
 }
 
 // Returns a sweep that has had no luck either way: each level's true rate is `decades` below one
@@ -178,7 +185,8 @@ fn slowing_curve(slope: F64, step: Int, failures: Int) -> Curve {
 }
 
 test "a fall that keeps over three quarters of its slope has no floor, however many pages fail" {
-  expect find(slowing_curve(each(0.76, 1.0, 2.0), each(25, 50), each(30, 1000))) is :unseen(_, _)
+  expect find(slowing_curve(each(0.76, 1.0, 2.0), each(25, 50), each(30, 1000)))
+    is :unseen(:only_waterfall, _)
 }
 
 test "one that slows more has a floor past the bend, with slopes that show the slowing" {
@@ -196,17 +204,17 @@ fn find_in(levels: [(Int, Int)]) -> Finding {
 }
 
 test "a waterfall may be as narrow as the sweep's step, but a floor spans half a dB" {
-  expect find_in([(500, 900_000), (501, 500), (550, 500)]) is :unseen(_, _)
+  expect find_in([(500, 900_000), (501, 500), (550, 500)]) is :unseen(:only_waterfall, _)
   expect find_in([(500, 900_000), (501, 500), (551, 500)]) is :seen(_)
 }
 
 test "it's the bounds that have to fall a hundredfold, and not the estimates" {
-  expect find_in([(500, 100_000), (600, 950), (700, 950)]) is :no_waterfall(_, _)
+  expect find_in([(500, 100_000), (600, 950), (700, 950)]) is :unseen(:no_waterfall, _)
   expect find_in([(500, 100_000), (600, 900), (700, 900)]) is :seen(_)
 }
 
 test "a waterfall after a flat stretch doesn't make a floor of it" {
-  expect find(curve_of([5000, 5000, 5000, 0])) is :unseen(_, _)
+  expect find(curve_of([5000, 5000, 5000, 0])) is :unseen(:only_waterfall, _)
 }
 
 test "the floor with the noisiest start is named, even if another ends sooner" {

@@ -5,10 +5,10 @@ import ./bounds { Bounds, usual_risk }
 import ./builder { Shape }
 import ./choice { Candidate, Target, Verdict }
 import ./code { Code, word_bits }
-import ./crystal { Crystal, Snr, least_error_rate }
+import ./crystal { Crystal, least_error_rate }
 import ./curve { Curve, Point }
 import ./cycles
-import ./floor { Finding }
+import ./floor { Finding, Reason }
 import ./floor_rule
 import ./margin { Margin }
 import ./options { Options }
@@ -142,17 +142,15 @@ fn point_row(code: Code, point: Point) -> List<Text> {
 }
 
 fn finding_text(finding: Finding) -> Text {
-  proved require if finding is :unseen(_, at_most) | :no_waterfall(_, at_most) { at_most > 0.0 }
+  proved require if finding is :unseen(_, bound) { bound.at_most > 0.0 }
   claim result.starts_with("Floor at ") == (finding is :seen(_))
-  claim if finding is :unseen(_, at_most) | :no_waterfall(_, at_most) {
-    result.ends_with("under {scientific(at_most, :up)}.")
+  claim if finding is :unseen(_, bound) {
+    result.ends_with("under {scientific(bound.at_most, :up)}.")
   }
 
   match finding {
-    :unseen(snr, at_most) => "No floor was shown. {floor_bound(snr, at_most)}"
-    :no_waterfall(snr, at_most) =>
-      "Failures weren't shown to fall a hundredfold, so this sweep can't show a floor.\n"
-        + "  {floor_bound(snr, at_most)}"
+    :unseen(reason, bound) =>
+      "{reason_text(reason)}At {bound.snr} dB, any floor is under {scientific(bound.at_most, :up)}."
     :seen(found) => {
       level = bounds_text(bounds.of(found.end.tally, usual_risk))
       (fall, earlier_fall) = (slope_text(found.fall, :up), slope_text(found.earlier_fall, :down))
@@ -162,10 +160,11 @@ fn finding_text(finding: Finding) -> Text {
   }
 }
 
-fn floor_bound(snr: Snr, at_most: F64) -> Text {
-  proved require at_most > 0.0
-
-  "At {snr} dB, any floor is under {scientific(at_most, :up)}."
+// Each ends with what parts it from the next sentence. The longer one needs a line to itself.
+table reason_text(reason: Reason) -> Str {
+  :only_waterfall => "No floor was shown. "
+  :no_waterfall   =>
+    "Failures weren't shown to fall a hundredfold, so this sweep can't show a floor.\n  "
 }
 
 pub fn conclusion(options: Options, candidates: [Candidate]) -> Text {
