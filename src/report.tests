@@ -1,5 +1,5 @@
 import ./code { Block, parity_blocks }
-import ./crystal { Decibels }
+import ./test_curves { curve_of, levels }
 
 fn tiny_code() -> Code {
   shifts = [0, 5, 20]
@@ -28,11 +28,7 @@ test "a level with no failures gets a bound and no estimate" {
 }
 
 test "a waterfall with no floor after it gets a bound" {
-  curve: Curve = [
-    Point { snr: 5, tally: Tally { pages: 100, failures: 100 } },
-    Point { snr: 6, tally: Tally { pages: 1000 } },
-  ]
-  expect curve_table(tiny_code(), curve).lines()[3..]
+  expect curve_table(tiny_code(), curve_of([5, 6], [100, 1000], [100, 0])).lines()[3..]
     == ["  No floor was shown. At 6.00 dB, any floor is under 3.69e-03."]
 }
 
@@ -50,8 +46,7 @@ test "the CSV has no bit error rate where only parity was wrong" {
 }
 
 test "a floor is reported with its bounds and both slopes" {
-  start = Point { snr: 5, tally: Tally { pages: 100, failures: 20 } }
-  end = Point { snr: 6, tally: Tally { pages: 100, failures: 10 } }
+  [start, end] = curve_of([5, 6], [100], [20, 10]) else panic("not a pair")
   expect finding_text(:seen(floor.Floor { start, end, fall: 0.8, earlier_fall: 3.0 })).lines() == [
     "Floor at 6.00 dB, 4.90e-02 to 1.77e-01. Since 5.00 dB, failures fell by at most",
     "  0.80 decades per dB, after falling by 3.00 or more.",
@@ -62,11 +57,7 @@ test "a floor is reported with its bounds and both slopes" {
 test "a sweep that lies wholly on a floor says that it can't show one" {
   pages = [93_627, 100_000, 100_000, 100_000, 95_992, 100_000, 100_000, 100_000, 100_000]
   failures = [100, 77, 87, 82, 100, 81, 68, 79, 68]
-  curve = List.filled_by(9, i => Point {
-    snr: Decibels.units(2600 + 50 * i),
-    tally: Tally { pages: pages[i], failures: failures[i] },
-  })
-
+  curve = curve_of(levels(26, 30, 0.5), pages, failures)
   expect curve_table(tiny_code(), curve).lines()[10..] == [
     "  Failures weren't shown to fall a hundredfold, so this sweep can't show a floor.",
     "  At 30.00 dB, any floor is under 8.62e-04.",
@@ -74,14 +65,10 @@ test "a sweep that lies wholly on a floor says that it can't show one" {
 }
 
 test "and so does any sweep that stays level, whatever its height and however many levels it has" {
-  (levels, failures) = (each(1, 2, 40), each(0, 1, 80, 1000))
-  curve = List.filled_by(levels, i => Point {
-    snr: Decibels.units(600 + 50 * i),
-    tally: Tally { pages: 1000, failures },
-  })
-
+  snrs = levels(6, each(6, 6.5, 25.5), 0.5)
+  curve = curve_of(snrs, [1000], [each(0, 1, 80, 1000)])
   [reason, bound] =
-    curve_table(tiny_code(), curve).lines()[levels + 1..] else panic("not two lines")
+    curve_table(tiny_code(), curve).lines()[snrs.size + 1..] else panic("not two lines")
   expect reason.ends_with("so this sweep can't show a floor.")
   expect (bound.trim_suffix(".").words().last()?.to_float() else 0.0) > 0.0
 }
