@@ -1,3 +1,4 @@
+// For tests: options as they'd be typed. The command line's own tests are in main.tests.
 import cli
 import ./options { Options }
 

@@ -1,4 +1,5 @@
 import ./code { Block, parity_blocks }
+import ./command_line { options_from }
 import ./test_curves { curve_of, levels }
 
 fn tiny_code() -> Code {
@@ -88,27 +89,16 @@ test "and nor is the least float, or the bound after the most pages" {
   expect bounds_text(bounds.of(Tally { pages: Int.max_value() }, usual_risk)) == "under 4.00e-19"
 }
 
-fn options_with(pages: Count, failures: Count, target: choice.Target) -> Options {
-  Options {
-    pages,
-    failures,
-    target,
-    rates: [],
-    threads: none,
-    shifts: false,
-    search: false,
-    csv: false,
-  }
-}
-
 // Two failures in 36,887 pages would leave a bound of nearly twice the target.
 test "the pages that are advised allow for the failures that were seen" {
-  expect advice_for(options_with(30_000, 100, 1e-4), Tally { pages: 30_000, failures: 2 }, 1)
+  options = options_from("--pages 30000 --failures 100 --target 1e-4")
+  expect advice_for(options, Tally { pages: 30_000, failures: 2 }, 1)
     == "raise --pages to 72245 or more"
 }
 
 test "a level that ended at both limits needs both raised" {
-  expect advice_for(options_with(1, 1, 0.5), Tally { pages: 1, failures: 1 }, 1)
+  options = options_from("--pages 1 --failures 1 --target 0.5")
+  expect advice_for(options, Tally { pages: 1, failures: 1 }, 1)
     == "raise --failures, and raise --pages to 9 or more"
 }
 
@@ -119,7 +109,9 @@ test "the advice names each limit that was reached, and just enough pages if no 
   limits = bounds.of(tally, risk)
   target = limits.low + each(0.1, 0.9) * (limits.high - limits.low)
   (spare_pages, spare_failures) = if failures == 0 { (0, 1) } else { each((0, 1), (1, 0), (0, 0)) }
-  options = options_with(tally.pages + spare_pages, failures + spare_failures, target)
+  options = options_from(
+    "--pages {tally.pages + spare_pages} --failures {failures + spare_failures} --target {target}"
+  )
 
   advice = advice_for(options, tally, candidates)
   expect advice.contains("--failures") == (spare_failures == 0)
@@ -134,7 +126,7 @@ test "the advice names each limit that was reached, and just enough pages if no 
 // The bound is 1.0024e-04.
 test "an undecided code's bound doesn't read as within the target" {
   candidate = Candidate { parity_words: 9, tally: Tally { pages: 36_800 } }
-  expect verdict_table(options_with(36_800, 100, 1e-4), [candidate]).lines()[2]
+  expect verdict_table(options_from("--target 1e-4"), [candidate]).lines()[2]
     == "   3/4    under 1.01e-04  undecided"
 }
 
@@ -165,5 +157,5 @@ test "a floor's printed slopes claim no more than was shown" (thousandths: i16) 
 }
 
 test "the target is printed exactly" (target: choice.Target) {
-  expect numbers_in(verdict_table(options_with(1, 1, target), []))[0] == target
+  expect numbers_in(verdict_table(options_from("--target {target}"), []))[0] == target
 }
