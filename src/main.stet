@@ -12,6 +12,7 @@ import ./candidates
 import ./choice { Candidate }
 import ./code { Code, word_bits }
 import ./margin
+import ./number_text
 import ./options { Options, Unusable }
 import ./report
 import ./rounds
@@ -19,7 +20,7 @@ import ./search
 import ./sweep
 
 // No rate is written in a way that could give zero.
-claim never uses printf.format_double except [report.scientific]
+claim never uses printf.format_double except [number_text.scientific]
 
 fn build_candidates(options: Options) -> List<Code> {
   claim if succeeds {

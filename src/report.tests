@@ -1,5 +1,6 @@
 import ./code { Block, parity_blocks }
 import ./command_line { options_from }
+import ./report_helpers { numbers_in }
 import ./test_curves { curve_of, levels }
 
 fn tiny_code() -> Code {
@@ -74,21 +75,6 @@ test "and so does any sweep that stays level, whatever its height and however ma
   expect (bound.trim_suffix(".").words().last()?.to_float() else 0.0) > 0.0
 }
 
-fn is_shown_above_zero(number: F64) -> Bool {
-  Rounding.all.all(rounding => scientific(number, rounding)[0] is '1'..='9')
-}
-
-type AboveZero = F64 where 0.0 < it <= 1.0
-
-test "a rate that's above zero is never rounded to it" (rate: AboveZero) {
-  expect is_shown_above_zero(rate)
-}
-
-test "and nor is the least float, or the bound after the most pages" {
-  expect is_shown_above_zero(F64.from_bits(1))
-  expect bounds_text(bounds.of(Tally { pages: Int.max_value() }, usual_risk)) == "under 4.00e-19"
-}
-
 // Two failures in 36,887 pages would leave a bound of nearly twice the target.
 test "the pages that are advised allow for the failures that were seen" {
   options = options_from("--pages 30000 --failures 100 --target 1e-4")
@@ -128,25 +114,6 @@ test "an undecided code's bound doesn't read as within the target" {
   candidate = Candidate { parity_words: 9, tally: Tally { pages: 36_800 } }
   expect verdict_table(options_from("--target 1e-4"), [candidate]).lines()[2]
     == "   3/4    under 1.01e-04  undecided"
-}
-
-fn numbers_in(text: Str) -> List<F64> { text.words().filter_map(word => word.to_float()) }
-
-fn expect_enclosed(rate: AboveZero) {
-  [low, high] = numbers_in(bounds_text(Bounds { low: rate, high: rate })) else panic("not a pair")
-  expect 0.99 * rate <= low <= rate <= high <= 1.0101 * rate
-  expect numbers_in(bounds_text(Bounds { low: 0.0, high: rate })) == [high]
-}
-
-test "printed bounds enclose the true ones, and are about 1% wider at most" (rate: AboveZero) {
-  expect_enclosed(rate)
-}
-
-test "and so do those around a power of ten" {
-  power = F64(10).powi(-each(1, 4, 19, 300))
-  expect_enclosed(
-    power * each(0.9989, 0.9996, 1.0 - F64.epsilon(), 1.0, 1.0 + F64.epsilon(), 1.006)
-  )
 }
 
 test "a floor's printed slopes claim no more than was shown" (thousandths: i16) {
