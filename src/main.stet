@@ -11,6 +11,7 @@ import ./builder
 import ./candidates
 import ./choice { Candidate }
 import ./code { Code, word_bits }
+import ./csv_report
 import ./margin
 import ./number_text
 import ./options { Options, Unusable }
@@ -99,7 +100,7 @@ fn run_csv(options: Options) {
   claim if fails Unusable(_) { io.write_stdout never called }
 
   // Each code's lines have the levels and the counts that `run_sweep` claims for its table.
-  claim before report.csv_lines(code, weight, curve) {
+  claim before csv_report.lines(code, weight, curve) {
     weight == options.sweep_weight()
       and curve.size == sweep.levels(options).size
       and every at, level in sweep.levels(options) {
@@ -108,12 +109,12 @@ fn run_csv(options: Options) {
   }
 
   // Every code has its lines, once and in order.
-  claim before report.csv_lines(code, _, _) {
-    last build_candidates(options) returned built and built.get(report.csv_lines.calls.size) == code
+  claim before csv_report.lines(code, _, _) {
+    last build_candidates(options) returned built and built.get(csv_report.lines.calls.size) == code
   }
 
   claim if succeeds {
-    last build_candidates(options) returned built and report.csv_lines.calls.size == built.size
+    last build_candidates(options) returned built and csv_report.lines.calls.size == built.size
   }
 
   // They follow the heading, and nothing else is printed.
@@ -122,18 +123,18 @@ fn run_csv(options: Options) {
   codes = build_candidates(options)
   levels = sweep.levels(options)
 
-  io.write_stdout(report.csv_heading)
+  io.write_stdout(csv_report.heading)
   for at, code in codes {
-    invariant report.csv_lines.calls.size == at and is_csv_printed()
+    invariant csv_report.lines.calls.size == at and is_csv_printed()
 
     curve = sweep.measure(code, levels, options.effort(), options.seed)
-    io.write_stdout(report.csv_lines(code, options.sweep_weight(), curve))
+    io.write_stdout(csv_report.lines(code, options.sweep_weight(), curve))
   }
 }
 
 spec fn is_csv_printed() -> Bool {
-  lines = report.csv_lines.calls.flat_map(call => (call.result else "").bytes)
-  io.printed() == report.csv_heading.bytes + lines
+  lines = csv_report.lines.calls.flat_map(call => (call.result else "").bytes)
+  io.printed() == csv_report.heading.bytes + lines
 }
 
 fn run_search(options: Options) {

@@ -1,15 +1,6 @@
-import ./code { Block, parity_blocks }
 import ./command_line { options_from }
-import ./report_helpers { numbers_in }
+import ./report_helpers { numbers_in, tiny_code }
 import ./test_curves { curve_of, levels }
-
-fn tiny_code() -> Code {
-  shifts = [0, 5, 20]
-  Code.accept(
-    4,
-    List.filled_by(3, at => parity_blocks(at, 3) + [Block { column: 3, shift: shifts[at] }]),
-  )
-}
 
 test "the shifts are printed as a grid" {
   expect shift_table(tiny_code()).lines() == ["   1  0  -  0", "   0  0  0  5", "   1  -  0 20"]
@@ -32,19 +23,6 @@ test "a level with no failures gets a bound and no estimate" {
 test "a waterfall with no floor after it gets a bound" {
   expect curve_table(tiny_code(), curve_of([5, 6], [100, 1000], [100, 0])).lines()[3..]
     == ["  No floor was shown. At 6.00 dB, any floor is under 3.69e-03."]
-}
-
-fn csv_at(tally: Tally) -> Text { csv_lines(tiny_code(), 3, [Point { snr: 6, tally }]) }
-
-test "the CSV gives a level with no failures only an upper bound" {
-  expect csv_at(Tally { pages: 1000 }) == "64,192,3,6.00,1000,0,0,,,3.69e-03,\n"
-  expect csv_at(Tally { pages: Int.max_value() })
-    == "64,192,3,6.00,9223372036854775807,0,0,,,4.00e-19,\n"
-}
-
-test "the CSV has no bit error rate where only parity was wrong" {
-  expect csv_at(Tally { pages: 100, failures: 10 })
-    == "64,192,3,6.00,100,10,0,1.00e-01,4.90e-02,1.77e-01,\n"
 }
 
 test "a floor is reported with its bounds and both slopes" {
