@@ -7,7 +7,7 @@ import io
 import parallel
 import printf
 import system
-import ./builder
+import ./builder { Shape }
 import ./candidates
 import ./choice { Candidate }
 import ./code { Code, word_bits }
@@ -39,8 +39,16 @@ fn build_candidates(options: Options) -> List<Code> {
   }
 
   parallel.map(sweep.shapes(options), shape => {
-    builder.build(shape, options.seed) else fail Unusable { message: report.no_code_found(shape) }
+    builder.build(shape, options.seed) else fail no_code_found(shape)
   })
+}
+
+fn no_code_found(shape: Shape) -> Unusable {
+  rate = report.rate_of(shape.words, shape.layers)
+  Unusable {
+    message: "found no code of rate {rate} without four-cycles; "
+      + "try a lower rate or weight, or a larger page",
+  }
 }
 
 fn run_sweep(options: Options) {
@@ -166,9 +174,7 @@ fn run_search(options: Options) {
 
   shapes = candidates.list(options)
   least = rounds.least_pages(options.target, shapes.size)
-  if not (least is some(pages) and options.pages >= pages) {
-    fail Unusable { message: report.too_few_pages(least) }
-  }
+  if not (least is some(pages) and options.pages >= pages) { fail too_few_pages(least) }
 
   io.write_stdout(report.search_introduction(options, shapes.size))
   attempts = search.try_candidates(options, shapes)
@@ -180,6 +186,16 @@ fn run_search(options: Options) {
   code = builder.build(shape, options.seed) else panic("the search built it")
   if options.shifts { io.write_stdout(report.shift_table(code)) }
   io.write_stdout("\n" + report.margin_section(options, margin.measure(options, code, shapes.size)))
+}
+
+fn too_few_pages(least: Int?) -> Unusable {
+  advice = if least is some(pages) {
+    "raise --pages to {pages} or more"
+  } else {
+    report.uncountable
+  }
+
+  Unusable { message: "the search couldn't meet the target even with no failures; {advice}" }
 }
 
 fn run(options: Options) {

@@ -18,17 +18,7 @@ import ./search { Attempt }
 import ./trials { Count, Tally }
 
 const nothing_met = "No code was shown to meet the target.\n"
-const uncountable = "it would take more pages than can be counted"
-
-pub fn no_code_found(shape: Shape) -> Text {
-  rate = rate_of(shape.words, shape.layers)
-  "found no code of rate {rate} without four-cycles; try a lower rate or weight, or a larger page"
-}
-
-pub fn too_few_pages(least: Int?) -> Text {
-  advice = if least is some(pages) { "raise --pages to {pages} or more" } else { uncountable }
-  "the search couldn't meet the target even with no failures; {advice}"
-}
+pub const uncountable = "it would take more pages than can be counted"
 
 pub fn introduction(options: Options) -> Text {
   preamble(options, "Codes: {bits(options.words())} bits, weight {options.sweep_weight()}")
@@ -338,7 +328,7 @@ fn describe(words: Size, parity_words: Size) -> Text {
     + "and {bits(parity_words)} of parity"
 }
 
-fn rate_of(words: Size, parity_words: Size) -> Rate {
+pub fn rate_of(words: Size, parity_words: Size) -> Rate {
   Rate { data: words - parity_words, total: words }
 }
 
