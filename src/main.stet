@@ -18,6 +18,7 @@ import ./options { Options, Unusable }
 import ./report
 import ./rounds
 import ./search
+import ./search_report
 import ./sweep
 
 // No rate is written in a way that could give zero.
@@ -150,22 +151,24 @@ fn run_search(options: Options) {
   claim if fails Unusable(_) { io.write_stdout never called }
 
   // Each row has an ordinary run's code and counts, and bounds that allow for every candidate.
-  claim before report.search_table(given, attempts) {
+  claim before search_report.attempt_table(given, attempts) {
     identical(given, options)
       and last candidates.list(options) returned shapes
       and every each in attempts { each.is_of(options, shapes.size) }
   }
 
   // The recommendation is drawn from those rows.
-  claim before report.search_recommendation(best) {
-    any report.search_table(_, attempts) returned _ { search.supports(options, attempts, best) }
+  claim before search_report.conclusion(best) {
+    any search_report.attempt_table(_, attempts) returned _ {
+      search.supports(options, attempts, best)
+    }
   }
 
   // The margin is the recommended code's.
-  claim before report.margin_section(given, found) {
+  claim before search_report.margin_section(given, found) {
     identical(given, options)
       and last candidates.list(options) returned shapes
-      and any report.search_recommendation(best) returned _ {
+      and any search_report.conclusion(best) returned _ {
         best is some(shape)
           and builder.build(shape, options.seed) is some(code)
           and found.is_of(options, code, shapes.size)
@@ -176,16 +179,18 @@ fn run_search(options: Options) {
   least = rounds.least_pages(options.target, shapes.size)
   if not (least is some(pages) and options.pages >= pages) { fail too_few_pages(least) }
 
-  io.write_stdout(report.search_introduction(options, shapes.size))
+  io.write_stdout(search_report.introduction(options, shapes.size))
   attempts = search.try_candidates(options, shapes)
-  io.write_stdout("\n" + report.search_table(options, attempts))
+  io.write_stdout("\n" + search_report.attempt_table(options, attempts))
   best = search.recommended(attempts, options.target)?.shape
-  io.write_stdout("\n" + report.search_recommendation(best))
+  io.write_stdout("\n" + search_report.conclusion(best))
 
   shape = best else return
   code = builder.build(shape, options.seed) else panic("the search built it")
   if options.shifts { io.write_stdout(report.shift_table(code)) }
-  io.write_stdout("\n" + report.margin_section(options, margin.measure(options, code, shapes.size)))
+  io.write_stdout(
+    "\n" + search_report.margin_section(options, margin.measure(options, code, shapes.size))
+  )
 }
 
 fn too_few_pages(least: Int?) -> Unusable {

@@ -1,35 +1,26 @@
 // Words the results for the designer.
 import unicode { Align }
 import ./bounds { usual_risk }
-import ./builder { Shape }
-import ./choice { Candidate, Target, Verdict }
+import ./choice { Candidate, Verdict }
 import ./code { Code, word_bits }
 import ./crystal { Crystal, least_error_rate }
 import ./curve { Curve, Point }
 import ./cycles
 import ./floor { Finding, Reason }
 import ./floor_rule
-import ./margin { Margin }
 import ./number_text { bit_error_rate, bounds_text, page_failure_rate, scientific, slope_text }
 import ./options { Options }
 import ./rate { Rate }
-import ./rounds { Measurement }
-import ./search { Attempt }
 import ./trials { Count, Tally }
 
-const nothing_met = "No code was shown to meet the target.\n"
+pub const nothing_met = "No code was shown to meet the target.\n"
 pub const uncountable = "it would take more pages than can be counted"
 
 pub fn introduction(options: Options) -> Text {
   preamble(options, "Codes: {bits(options.words())} bits, weight {options.sweep_weight()}")
 }
 
-pub fn search_introduction(options: Options, candidate_count: Size) -> Text {
-  count = candidate_count.with_noun("candidate")
-  preamble(options, "Search: {count} of {bits(options.words())} bits")
-}
-
-fn preamble(options: Options, codes: Str) -> Text {
+pub fn preamble(options: Options, codes: Str) -> Text {
   raw = Crystal.new(options.snr, options.blur).raw_error_rate
   misread = if raw > least_error_rate / 2.0 {
     scientific(raw, :nearest)
@@ -177,7 +168,7 @@ fn verdict_table(options: Options, candidates: [Candidate]) -> Text {
   target_line(options) + indented_table(rows) + "\n"
 }
 
-fn target_line(options: Options) -> Text {
+pub fn target_line(options: Options) -> Text {
   "Target: at most {scientific(options.target, :exact)} of pages fail at {options.snr} dB\n"
 }
 
@@ -211,7 +202,7 @@ fn doubts(options: Options, candidates: [Candidate], best: Size?) -> Text {
   text
 }
 
-table verdict_text(verdict: Verdict) -> Str {
+pub table verdict_text(verdict: Verdict) -> Str {
   :meets     => "met"
   :misses    => "missed"
   :undecided => "undecided"
@@ -227,103 +218,12 @@ fn advice_for(options: Options, tally: Tally, candidate_count: Count) -> Text {
   "{also}raise --pages to {needed} or more"
 }
 
-const measurement_headings: List<Text> = ["pages", "failed", "silent", "joint 95% bounds", "target"]
-
-pub fn search_table(options: Options, attempts: [Attempt]) -> Text {
-  claim before indented_table(cells) {
-    cells.size == attempts.size + 1
-      and every at, attempt in attempts { shows_attempt(cells[at + 1], attempt, options.target) }
-  }
-
-  claim last indented_table returned laid_out and result.ends_with(laid_out)
-
-  var rows: List<List<Text>> = [["rate", "weight"] + measurement_headings]
-  for attempt in attempts { rows.push(attempt_row(attempt, options.target)) }
-  target_line(options) + indented_table(rows)
-}
-
-spec fn shows_attempt(row: [Text], attempt: Attempt, target: Target) -> Bool {
-  Shape { words, layers, weight } = attempt.shape
-  row.size == 7
-    and row[0] == "{Rate { data: words - layers, total: words }}"
-    and row[1] == "{weight}"
-    and match attempt.measurement {
-      some(found) => shows_measurement(row[2..], found, target)
-      none => row[6] == "no code"
-    }
-}
-
-spec fn shows_measurement(cells: [Text], found: Measurement, target: Target) -> Bool {
-  cells.size == 5
-    and cells[0] == found.tally.pages.with_commas()
-    and cells[1] == found.tally.failures.with_commas()
-    and cells[2] == found.tally.wrong_codewords.with_commas()
-    and (cells[4] == "met") == found.meets(target)
-}
-
-fn attempt_row(attempt: Attempt, target: Target) -> List<Text> {
-  claim shows_attempt(result, attempt, target)
-
-  shape = attempt.shape
-  cells: List<Text> = match attempt.measurement {
-    some(found) => measurement_cells(found, target)
-    none => ["-", "-", "-", "-", "no code"]
-  }
-
-  ["{rate_of(shape.words, shape.layers)}", "{shape.weight}"] + cells
-}
-
-fn measurement_cells(found: Measurement, target: Target) -> List<Text> {
-  claim shows_measurement(result, found, target)
-
-  [
-    found.tally.pages.with_commas(),
-    found.tally.failures.with_commas(),
-    found.tally.wrong_codewords.with_commas(),
-    bounds_text(found.bounds),
-    verdict_text(choice.verdict(found.bounds, target)),
-  ]
-}
-
-pub fn search_recommendation(best: Shape?) -> Text {
-  claim if best is some(Shape { words, layers, weight }) {
-    result
-      == "Recommended: rate {Rate { data: words - layers, total: words }}: "
-        + "{((words - layers) * 64).with_commas()} bits of data "
-        + "and {(layers * 64).with_commas()} of parity, weight {weight}.\n"
-  } else {
-    result.starts_with("No code")
-  }
-
-  shape = best else return nothing_met
-  "Recommended: rate {describe(shape.words, shape.layers)}, weight {shape.weight}.\n"
-}
-
-pub fn margin_section(options: Options, margin: Margin) -> Text {
-  claim before indented_table(cells) {
-    cells.size == margin.steps.size + 1 and every at, step in margin.steps {
-      row = cells[at + 1]
-      row.size == 6 and row[0] == "{step.snr}" and shows_measurement(row[1..], step, options.target)
-    }
-  }
-
-  heading = "Margin: {options.snr - margin.down_to} dB, down to {margin.down_to} dB\n"
-  if margin.steps.is_empty() { return heading }
-
-  var rows: List<List<Text>> = [["SNR dB"] + measurement_headings]
-  for step in margin.steps {
-    rows.push(["{step.snr}"] + measurement_cells(step, options.target))
-  }
-
-  heading + indented_table(rows)
-}
-
-fn indented_table(rows: [List<Text>]) -> Text {
+pub fn indented_table(rows: [List<Text>]) -> Text {
   table_text = unicode.format_table(rows, rows[0].map(_ => Align.right))
   table_text.lines().map(line => "  {line}\n").join("")
 }
 
-fn describe(words: Size, parity_words: Size) -> Text {
+pub fn describe(words: Size, parity_words: Size) -> Text {
   "{rate_of(words, parity_words)}: {bits(words - parity_words)} bits of data "
     + "and {bits(parity_words)} of parity"
 }
@@ -332,4 +232,4 @@ pub fn rate_of(words: Size, parity_words: Size) -> Rate {
   Rate { data: words - parity_words, total: words }
 }
 
-fn bits(words: Int) -> Text { (words * word_bits).with_commas() }
+pub fn bits(words: Int) -> Text { (words * word_bits).with_commas() }
