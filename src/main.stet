@@ -20,6 +20,7 @@ import ./rounds
 import ./search
 import ./search_report
 import ./sweep
+import ./sweep_report
 
 // No rate is written in a way that could give zero.
 claim never uses printf.format_double except [number_text.scientific]
@@ -54,18 +55,18 @@ fn no_code_found(shape: Shape) -> Unusable {
 
 fn run_sweep(options: Options) {
   // Each code's table has every level of the sweep.
-  claim before report.curve_table(_, curve) {
+  claim before sweep_report.curve_table(_, curve) {
     curve.size == sweep.levels(options).size
       and every at, level in sweep.levels(options) { curve[at].snr == level.snr }
   }
 
   // Each code's table has that code's own counts.
-  claim before report.curve_table(code, curve) {
+  claim before sweep_report.curve_table(code, curve) {
     every point in curve { sweep.is_tally_of(options, code, point.snr, point.tally) }
   }
 
   // The conclusion is drawn from every code's counts at the crystal's own level.
-  claim before report.conclusion(given, candidates) {
+  claim before sweep_report.conclusion(given, candidates) {
     identical(given, options)
       and last build_candidates returned codes
       and candidates.size == codes.size
@@ -76,7 +77,7 @@ fn run_sweep(options: Options) {
   }
 
   claim if succeeds {
-    last report.conclusion returned conclusion
+    last sweep_report.conclusion returned conclusion
       and io.printed() is some(out)
       and out.ends_with(conclusion)
   }
@@ -85,7 +86,7 @@ fn run_sweep(options: Options) {
   levels = sweep.levels(options)
 
   // A long run shows each code's results as soon as they're known.
-  io.write_stdout(report.introduction(options))
+  io.write_stdout(sweep_report.introduction(options))
   var candidates = List<Candidate>()
   for at, code in codes {
     invariant candidates.size == at and every done, each in candidates {
@@ -93,15 +94,15 @@ fn run_sweep(options: Options) {
         and sweep.is_tally_of(options, codes[done], options.snr, each.tally)
     }
 
-    io.write_stdout("\n" + report.code_heading(code))
+    io.write_stdout("\n" + sweep_report.code_heading(code))
     if options.shifts { io.write_stdout(report.shift_table(code)) }
     curve = sweep.measure(code, levels, options.effort(), options.seed)
-    io.write_stdout(report.curve_table(code, curve))
+    io.write_stdout(sweep_report.curve_table(code, curve))
     tally = sweep.tally_at(curve, options.snr)
     candidates.push(Candidate { parity_words: code.parity_words(), tally })
   }
 
-  io.write_stdout("\n" + report.conclusion(options, candidates))
+  io.write_stdout("\n" + sweep_report.conclusion(options, candidates))
 }
 
 fn run_csv(options: Options) {
