@@ -7,7 +7,6 @@ import ./number_text { scientific }
 import ./options { Options }
 import ./rate { Rate }
 
-pub const nothing_met = "No code was shown to meet the target.\n"
 pub const uncountable = "it would take more pages than can be counted"
 
 pub fn preamble(options: Options, codes: Str) -> Text {
@@ -47,6 +46,14 @@ pub table verdict_text(verdict: Verdict) -> Str {
   :meets     => "met"
   :misses    => "missed"
   :undecided => "undecided"
+}
+
+// `best` describes the code that was chosen, if any was.
+pub fn recommendation(best: Text?) -> Text {
+  match best {
+    some(description) => "Recommended: rate {description}.\n"
+    none => "No code was shown to meet the target.\n"
+  }
 }
 
 pub fn indented_table(rows: [List<Text>]) -> Text {

@@ -82,8 +82,9 @@ pub fn conclusion(best: Shape?) -> Text {
     result.starts_with("No code")
   }
 
-  shape = best else return report.nothing_met
-  "Recommended: rate {describe(shape.words, shape.layers)}, weight {shape.weight}.\n"
+  report.recommendation(
+    best.map(shape => "{describe(shape.words, shape.layers)}, weight {shape.weight}")
+  )
 }
 
 pub fn margin_section(options: Options, margin: Margin) -> Text {

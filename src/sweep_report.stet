@@ -1,7 +1,7 @@
 // Words a sweep's report.
 import ./bounds { usual_risk }
 import ./choice { Candidate }
-import ./code { Code, word_bits }
+import ./code { Code }
 import ./curve { Curve, Point }
 import ./cycles
 import ./floor { Finding, Reason }
@@ -116,12 +116,20 @@ table reason_text(reason: Reason) -> Str {
 }
 
 pub fn conclusion(options: Options, candidates: [Candidate]) -> Text {
-  spec chosen = choice.recommended(candidates, options.target)
-  claim result.contains(recommendation(options.page_bits / word_bits, chosen))
+  spec words = options.page_bits / 64
+  claim if choice.recommended(candidates, options.target) is some(parity) {
+    result.contains(
+      "Recommended: rate {Rate { data: words - parity, total: words }}: "
+        + "{((words - parity) * 64).with_commas()} bits of data "
+        + "and {(parity * 64).with_commas()} of parity.\n"
+    )
+  } else {
+    result.contains("No code was shown to meet the target.\n")
+  }
 
   best = choice.recommended(candidates, options.target)
   verdict_table(options, candidates)
-    + recommendation(options.words(), best)
+    + report.recommendation(best.map(parity_words => describe(options.words(), parity_words)))
     + doubts(options, candidates, best)
 }
 
@@ -133,22 +141,6 @@ fn verdict_table(options: Options, candidates: [Candidate]) -> Text {
   }
 
   target_line(options) + indented_table(rows) + "\n"
-}
-
-fn recommendation(words: Size, best: Size?) -> Text {
-  claim if best is some(parity) {
-    result
-      == "Recommended: rate {Rate { data: words - parity, total: words }}: "
-        + "{((words - parity) * 64).with_commas()} bits of data "
-        + "and {(parity * 64).with_commas()} of parity.\n"
-  } else {
-    result.starts_with("No code")
-  }
-
-  match best {
-    some(parity_words) => "Recommended: rate {describe(words, parity_words)}.\n"
-    none => report.nothing_met
-  }
 }
 
 // Names the codes that are leaner than the best, and still undecided.
