@@ -7,20 +7,28 @@ pub type Target = F64 where 0.0 < it < 1.0, "has to be above 0 and below 1"
 
 // How one code did in the designer's own crystal.
 pub data Candidate { parity_words: Size, tally: Tally }
-pub data Evidence { parity_words: Size, bounds: Bounds }
+
+// The same, with bounds that hold for all the codes at once.
+pub data Evidence { parity_words: Size, tally: Tally, bounds: Bounds }
+  where bounds.low >= 0.0, bounds.high > 0.0
+
+// `best` is the words of parity in the code to recommend.
+pub data Decision { evidence: List<Evidence>, best: Size? }
 
 pub type Verdict = meets | misses | undecided
 
 // Each candidate is another chance for a bad code to be lucky, so they split the usual risk.
-pub fn weigh(candidates: [Candidate]) -> List<Evidence> {
+fn weigh(candidates: [Candidate]) -> List<Evidence> {
   claim result.size == candidates.size
   claim every at, each in candidates {
     result[at].parity_words == each.parity_words
+      and result[at].tally == each.tally
       and identical(result[at].bounds, bounds.of(each.tally, usual_risk / F64(candidates.size)))
   }
 
   candidates.map(each => Evidence {
     parity_words: each.parity_words,
+    tally: each.tally,
     bounds: bounds.of(each.tally, risk_for_each(candidates.size)),
   })
 }
@@ -33,7 +41,7 @@ pub fn verdict(limits: Bounds, target: Target) -> Verdict {
 }
 
 // Returns the position of the candidate to recommend.
-pub fn leanest(candidates: [Evidence], target: Target) -> Int? {
+fn leanest(candidates: [Evidence], target: Target) -> Int? {
   claim (result is none) == every each in candidates { not (each.bounds.high <= target) }
   claim if result is some(chosen) {
     0 <= chosen < candidates.size and candidates[chosen].bounds.high <= target
@@ -55,10 +63,9 @@ pub fn leanest(candidates: [Evidence], target: Target) -> Int? {
   best
 }
 
-// Returns the words of parity in the code to recommend.
-pub fn recommended(candidates: [Candidate], target: Target) -> Size? {
+pub fn decide(candidates: [Candidate], target: Target) -> Decision {
   spec risk = usual_risk / F64(candidates.size)
-  claim if result is some(parity_words) {
+  claim if result.best is some(parity_words) {
     any each in candidates {
       each.parity_words == parity_words and bounds.of(each.tally, risk).high <= target
     }
@@ -66,13 +73,13 @@ pub fn recommended(candidates: [Candidate], target: Target) -> Size? {
 
   claim every each in candidates {
     if bounds.of(each.tally, risk).high <= target {
-      result is some(parity_words) and parity_words <= each.parity_words
+      result.best is some(parity_words) and parity_words <= each.parity_words
     }
   }
 
   // Whatever the bounds are, it's never a code that wasn't tried, or that was seen to fail too
   // often.
-  claim if result is some(parity_words) {
+  claim if result.best is some(parity_words) {
     any each in candidates {
       each.parity_words == parity_words
         and each.tally.pages > 0
@@ -81,5 +88,6 @@ pub fn recommended(candidates: [Candidate], target: Target) -> Size? {
   }
 
   evidence = weigh(candidates)
-  leanest(evidence, target).map(at => evidence[at].parity_words)
+  best = leanest(evidence, target).map(at => evidence[at].parity_words)
+  Decision { evidence, best }
 }

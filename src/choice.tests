@@ -1,5 +1,6 @@
 fn evidence(parity_words: Size, failures: Int, pages: Int) -> Evidence {
-  Evidence { parity_words, bounds: bounds.of(Tally { pages, failures }, usual_risk) }
+  tally = Tally { pages, failures }
+  Evidence { parity_words, tally, bounds: bounds.of(tally, usual_risk) }
 }
 
 test "the leanest code that's shown to meet the target wins, in any order" {
@@ -30,7 +31,7 @@ test "a code is recommended by its parity, even in a tie, and never without a pa
   clean = Tally { pages: 100_000 }
   tied = [9, 6, 12, 6].map(parity_words => Candidate { parity_words, tally: clean })
   untried = Candidate { parity_words: 3, tally: Tally {} }
-  expect recommended(tied + [untried], 1e-4) == 6
-  expect recommended([untried], 0.999) is none
-  expect recommended([], 0.999) is none
+  expect decide(tied + [untried], 1e-4).best == 6
+  expect decide([untried], 0.999).best is none
+  expect decide([], 0.999).best is none
 }

@@ -1,6 +1,6 @@
 // Words a sweep's report.
 import ./bounds { usual_risk }
-import ./choice { Candidate }
+import ./choice { Candidate, Decision, Evidence }
 import ./code { Code }
 import ./curve { Curve, Point }
 import ./cycles
@@ -117,7 +117,7 @@ table reason_text(reason: Reason) -> Str {
 
 pub fn conclusion(options: Options, candidates: [Candidate]) -> Text {
   spec words = options.page_bits / 64
-  claim if choice.recommended(candidates, options.target) is some(parity) {
+  claim if choice.decide(candidates, options.target).best is some(parity) {
     result.contains(
       "Recommended: rate {Rate { data: words - parity, total: words }}: "
         + "{((words - parity) * 64).with_commas()} bits of data "
@@ -127,15 +127,15 @@ pub fn conclusion(options: Options, candidates: [Candidate]) -> Text {
     result.contains("No code was shown to meet the target.\n")
   }
 
-  best = choice.recommended(candidates, options.target)
-  verdict_table(options, candidates)
+  Decision { evidence, best } = choice.decide(candidates, options.target)
+  verdict_table(options, evidence)
     + report.recommendation(best.map(parity_words => describe(options.words(), parity_words)))
-    + doubts(options, candidates, best)
+    + doubts(options, evidence, best)
 }
 
-fn verdict_table(options: Options, candidates: [Candidate]) -> Text {
+fn verdict_table(options: Options, evidence: [Evidence]) -> Text {
   var rows: List<List<Text>> = [["rate", "joint 95% bounds", "target"]]
-  for each in choice.weigh(candidates) {
+  for each in evidence {
     verdict = verdict_text(choice.verdict(each.bounds, options.target))
     rows.push(["{rate_of(options.words(), each.parity_words)}", bounds_text(each.bounds), verdict])
   }
@@ -144,13 +144,13 @@ fn verdict_table(options: Options, candidates: [Candidate]) -> Text {
 }
 
 // Names the codes that are leaner than the best, and still undecided.
-fn doubts(options: Options, candidates: [Candidate], best: Size?) -> Text {
+fn doubts(options: Options, evidence: [Evidence], best: Size?) -> Text {
   words = options.words()
   var text = ""
-  for at, each in choice.weigh(candidates) {
+  for each in evidence {
     if best is some(parity_words) and each.parity_words >= parity_words { continue }
     if choice.verdict(each.bounds, options.target) is not :undecided { continue }
-    advice = advice_for(options, candidates[at].tally, candidates.size)
+    advice = advice_for(options, each.tally, evidence.size)
     text += "Rate {rate_of(words, each.parity_words)} might meet it. To find out, {advice}.\n"
   }
 

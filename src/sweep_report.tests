@@ -86,7 +86,7 @@ test "the advice names each limit that was reached, and just enough pages if no 
 // The bound is 1.0024e-04.
 test "an undecided code's bound doesn't read as within the target" {
   candidate = Candidate { parity_words: 9, tally: Tally { pages: 36_800 } }
-  expect verdict_table(options_from("--target 1e-4"), [candidate]).lines()[2]
+  expect conclusion(options_from("--target 1e-4"), [candidate]).lines()[2]
     == "   3/4    under 1.01e-04  undecided"
 }
 
