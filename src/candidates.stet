@@ -1,4 +1,4 @@
-// The codes that a search may try.
+// A search's candidates: the shapes of the codes that it may try.
 import ./builder { Shape }
 import ./code { min_layers, word_bits }
 import ./options { Options, Unusable }

@@ -6,7 +6,7 @@ import ./trials { Tally }
 pub type Target = F64 where 0.0 < it < 1.0, "has to be above 0 and below 1"
 
 // How one code did in the designer's own crystal.
-pub data Candidate { parity_words: Size, tally: Tally }
+pub data Score { parity_words: Size, tally: Tally }
 
 // The same, with bounds that hold for all the codes at once.
 pub data Evidence { parity_words: Size, tally: Tally, bounds: Bounds }
@@ -17,19 +17,19 @@ pub data Decision { evidence: List<Evidence>, best: Size? }
 
 pub type Verdict = meets | misses | undecided
 
-// Each candidate is another chance for a bad code to be lucky, so they split the usual risk.
-fn weigh(candidates: [Candidate]) -> List<Evidence> {
-  claim result.size == candidates.size
-  claim every at, each in candidates {
+// Each code is another chance for a bad one to be lucky, so they split the usual risk.
+fn weigh(scores: [Score]) -> List<Evidence> {
+  claim result.size == scores.size
+  claim every at, each in scores {
     result[at].parity_words == each.parity_words
       and result[at].tally == each.tally
-      and identical(result[at].bounds, bounds.of(each.tally, usual_risk / F64(candidates.size)))
+      and identical(result[at].bounds, bounds.of(each.tally, usual_risk / F64(scores.size)))
   }
 
-  candidates.map(each => Evidence {
+  scores.map(each => Evidence {
     parity_words: each.parity_words,
     tally: each.tally,
-    bounds: bounds.of(each.tally, risk_for_each(candidates.size)),
+    bounds: bounds.of(each.tally, risk_for_each(scores.size)),
   })
 }
 
@@ -40,38 +40,38 @@ pub fn verdict(limits: Bounds, target: Target) -> Verdict {
   if limits.high <= target { :meets } else if limits.low > target { :misses } else { :undecided }
 }
 
-// Returns the position of the candidate to recommend.
-fn leanest(candidates: [Evidence], target: Target) -> Int? {
-  claim (result is none) == every each in candidates { not (each.bounds.high <= target) }
+// Returns the position of the code to recommend.
+fn leanest(evidence: [Evidence], target: Target) -> Int? {
+  claim (result is none) == every each in evidence { not (each.bounds.high <= target) }
   claim if result is some(chosen) {
-    0 <= chosen < candidates.size and candidates[chosen].bounds.high <= target
+    0 <= chosen < evidence.size and evidence[chosen].bounds.high <= target
   }
 
   claim if result is some(chosen) {
-    every other in candidates {
-      if other.bounds.high <= target { candidates[chosen].parity_words <= other.parity_words }
+    every other in evidence {
+      if other.bounds.high <= target { evidence[chosen].parity_words <= other.parity_words }
     }
   }
 
   var best: Int? = none
-  for at, candidate in candidates {
-    if verdict(candidate.bounds, target) is not :meets { continue }
-    if best is some(known) and candidates[known].parity_words <= candidate.parity_words { continue }
+  for at, each in evidence {
+    if verdict(each.bounds, target) is not :meets { continue }
+    if best is some(known) and evidence[known].parity_words <= each.parity_words { continue }
     best = at
   }
 
   best
 }
 
-pub fn decide(candidates: [Candidate], target: Target) -> Decision {
-  spec risk = usual_risk / F64(candidates.size)
+pub fn decide(scores: [Score], target: Target) -> Decision {
+  spec risk = usual_risk / F64(scores.size)
   claim if result.best is some(parity_words) {
-    any each in candidates {
+    any each in scores {
       each.parity_words == parity_words and bounds.of(each.tally, risk).high <= target
     }
   }
 
-  claim every each in candidates {
+  claim every each in scores {
     if bounds.of(each.tally, risk).high <= target {
       result.best is some(parity_words) and parity_words <= each.parity_words
     }
@@ -80,14 +80,14 @@ pub fn decide(candidates: [Candidate], target: Target) -> Decision {
   // Whatever the bounds are, it's never a code that wasn't tried, or that was seen to fail too
   // often.
   claim if result.best is some(parity_words) {
-    any each in candidates {
+    any each in scores {
       each.parity_words == parity_words
         and each.tally.pages > 0
         and F64(each.tally.failures) / F64(each.tally.pages) <= target
     }
   }
 
-  evidence = weigh(candidates)
+  evidence = weigh(scores)
   best = leanest(evidence, target).map(at => evidence[at].parity_words)
   Decision { evidence, best }
 }

@@ -21,16 +21,16 @@ test "a verdict needs a bound on its side of the target" {
   expect verdict(limits, 0.009) == :misses
 }
 
-test "more candidates need more evidence" {
-  clean = Candidate { parity_words: 6, tally: Tally { pages: 40_000 } }
+test "more codes need more evidence" {
+  clean = Score { parity_words: 6, tally: Tally { pages: 40_000 } }
   expect leanest(weigh([clean]), 1e-4) == 0
   expect leanest(weigh([clean; 5]), 1e-4) is none
 }
 
 test "a code is recommended by its parity, even in a tie, and never without a page tried" {
   clean = Tally { pages: 100_000 }
-  tied = [9, 6, 12, 6].map(parity_words => Candidate { parity_words, tally: clean })
-  untried = Candidate { parity_words: 3, tally: Tally {} }
+  tied = [9, 6, 12, 6].map(parity_words => Score { parity_words, tally: clean })
+  untried = Score { parity_words: 3, tally: Tally {} }
   expect decide(tied + [untried], 1e-4).best == 6
   expect decide([untried], 0.999).best is none
   expect decide([], 0.999).best is none

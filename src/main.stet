@@ -9,7 +9,7 @@ import printf
 import system
 import ./builder { Shape }
 import ./candidates
-import ./choice { Candidate }
+import ./choice { Score }
 import ./code { Code, word_bits }
 import ./csv_report
 import ./margin
@@ -25,7 +25,7 @@ import ./sweep_report
 // No rate is written in a way that could give zero.
 claim never uses printf.format_double except [number_text.scientific]
 
-fn build_candidates(options: Options) -> List<Code> {
+fn build_codes(options: Options) -> List<Code> {
   claim if succeeds {
     result.size == sweep.shapes(options).size and every at, code in result {
       code.words * word_bits == options.page_bits
@@ -66,13 +66,13 @@ fn run_sweep(options: Options) {
   }
 
   // The conclusion is drawn from every code's counts at the crystal's own level.
-  claim before sweep_report.conclusion(given, candidates) {
+  claim before sweep_report.conclusion(given, scores) {
     identical(given, options)
-      and last build_candidates returned codes
-      and candidates.size == codes.size
+      and last build_codes returned codes
+      and scores.size == codes.size
       and every at, code in codes {
-        candidates[at].parity_words == code.parity_words()
-          and sweep.is_tally_of(options, code, options.snr, candidates[at].tally)
+        scores[at].parity_words == code.parity_words()
+          and sweep.is_tally_of(options, code, options.snr, scores[at].tally)
       }
   }
 
@@ -82,14 +82,14 @@ fn run_sweep(options: Options) {
       and out.ends_with(conclusion)
   }
 
-  codes = build_candidates(options)
+  codes = build_codes(options)
   levels = sweep.levels(options)
 
   // A long run shows each code's results as soon as they're known.
   io.write_stdout(sweep_report.introduction(options))
-  var candidates = List<Candidate>()
+  var scores = List<Score>()
   for at, code in codes {
-    invariant candidates.size == at and every done, each in candidates {
+    invariant scores.size == at and every done, each in scores {
       each.parity_words == codes[done].parity_words()
         and sweep.is_tally_of(options, codes[done], options.snr, each.tally)
     }
@@ -99,10 +99,10 @@ fn run_sweep(options: Options) {
     curve = sweep.measure(code, levels, options.effort(), options.seed)
     io.write_stdout(sweep_report.curve_table(code, curve))
     tally = sweep.tally_at(curve, options.snr)
-    candidates.push(Candidate { parity_words: code.parity_words(), tally })
+    scores.push(Score { parity_words: code.parity_words(), tally })
   }
 
-  io.write_stdout("\n" + sweep_report.conclusion(options, candidates))
+  io.write_stdout("\n" + sweep_report.conclusion(options, scores))
 }
 
 fn run_csv(options: Options) {
@@ -120,17 +120,17 @@ fn run_csv(options: Options) {
 
   // Every code has its lines, once and in order.
   claim before csv_report.lines(code, _, _) {
-    last build_candidates(options) returned built and built.get(csv_report.lines.calls.size) == code
+    last build_codes(options) returned built and built.get(csv_report.lines.calls.size) == code
   }
 
   claim if succeeds {
-    last build_candidates(options) returned built and csv_report.lines.calls.size == built.size
+    last build_codes(options) returned built and csv_report.lines.calls.size == built.size
   }
 
   // They follow the heading, and nothing else is printed.
   claim if succeeds { is_csv_printed() }
 
-  codes = build_candidates(options)
+  codes = build_codes(options)
   levels = sweep.levels(options)
 
   io.write_stdout(csv_report.heading)

@@ -1,6 +1,6 @@
 // Words a sweep's report.
 import ./bounds { usual_risk }
-import ./choice { Candidate, Decision, Evidence }
+import ./choice { Score, Decision, Evidence }
 import ./code { Code }
 import ./curve { Curve, Point }
 import ./cycles
@@ -115,9 +115,9 @@ table reason_text(reason: Reason) -> Str {
     "Failures weren't shown to fall a hundredfold, so this sweep can't show a floor.\n  "
 }
 
-pub fn conclusion(options: Options, candidates: [Candidate]) -> Text {
+pub fn conclusion(options: Options, scores: [Score]) -> Text {
   spec words = options.page_bits / 64
-  claim if choice.decide(candidates, options.target).best is some(parity) {
+  claim if choice.decide(scores, options.target).best is some(parity) {
     result.contains(
       "Recommended: rate {Rate { data: words - parity, total: words }}: "
         + "{((words - parity) * 64).with_commas()} bits of data "
@@ -127,7 +127,7 @@ pub fn conclusion(options: Options, candidates: [Candidate]) -> Text {
     result.contains("No code was shown to meet the target.\n")
   }
 
-  Decision { evidence, best } = choice.decide(candidates, options.target)
+  Decision { evidence, best } = choice.decide(scores, options.target)
   verdict_table(options, evidence)
     + report.recommendation(best.map(parity_words => describe(options.words(), parity_words)))
     + doubts(options, evidence, best)
@@ -159,9 +159,9 @@ fn doubts(options: Options, evidence: [Evidence], best: Size?) -> Text {
 
 // Names each limit that ended an undecided measurement. A longer run starts with the same pages, so
 // it has to make up for the same failures.
-fn advice_for(options: Options, tally: Tally, candidate_count: Count) -> Text {
+fn advice_for(options: Options, tally: Tally, code_count: Count) -> Text {
   if tally.pages < options.pages { return "raise --failures" }
-  risk = bounds.risk_for_each(candidate_count)
+  risk = bounds.risk_for_each(code_count)
   needed = bounds.pages_needed(tally.failures, options.target, risk) else return report.uncountable
   also = if tally.failures == options.failures { "raise --failures, and " } else { "" }
   "{also}raise --pages to {needed} or more"

@@ -63,9 +63,9 @@ test "a level that ended at both limits needs both raised" {
 }
 
 test "the advice names each limit that was reached, and just enough pages if no more fail" {
-  (failures, successes, candidates) = (each(0, 1, 2, 30), each(1, 50, 40_000), each(1, 5))
+  (failures, successes, code_count) = (each(0, 1, 2, 30), each(1, 50, 40_000), each(1, 5))
   tally = Tally { pages: failures + successes, failures }
-  risk = usual_risk / F64(candidates)
+  risk = usual_risk / F64(code_count)
   limits = bounds.of(tally, risk)
   target = limits.low + each(0.1, 0.9) * (limits.high - limits.low)
   (spare_pages, spare_failures) = if failures == 0 { (0, 1) } else { each((0, 1), (1, 0), (0, 0)) }
@@ -73,7 +73,7 @@ test "the advice names each limit that was reached, and just enough pages if no 
     "--pages {tally.pages + spare_pages} --failures {failures + spare_failures} --target {target}"
   )
 
-  advice = advice_for(options, tally, candidates)
+  advice = advice_for(options, tally, code_count)
   expect advice.contains("--failures") == (spare_failures == 0)
   expect advice.contains("--pages") == (spare_pages == 0)
   if spare_pages == 0 {
@@ -85,8 +85,8 @@ test "the advice names each limit that was reached, and just enough pages if no 
 
 // The bound is 1.0024e-04.
 test "an undecided code's bound doesn't read as within the target" {
-  candidate = Candidate { parity_words: 9, tally: Tally { pages: 36_800 } }
-  expect conclusion(options_from("--target 1e-4"), [candidate]).lines()[2]
+  score = Score { parity_words: 9, tally: Tally { pages: 36_800 } }
+  expect conclusion(options_from("--target 1e-4"), [score]).lines()[2]
     == "   3/4    under 1.01e-04  undecided"
 }
 
