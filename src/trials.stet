@@ -28,8 +28,10 @@ pub data Tally { pages: Int = 0, failures: Int = 0, wrong_codewords: Int = 0, wr
 
 // A batch is what one thread tries at a time. A full one dwarfs the cost of setting up its memory.
 const max_batch_pages = 32 * lanes
-const min_round_batches = 16
-const max_round_pages = 1024 * max_batch_pages
+
+// A wave is the batches that are shared among the threads before their counts are added up.
+const min_wave_batches = 16
+const max_wave_pages = 1024 * max_batch_pages
 
 pub fn measure(code: Code, crystal: Crystal, effort: Effort, seed: u64) -> Tally {
   spec experiment = Experiment { code, crystal, iterations: effort.iterations, seed }
@@ -40,21 +42,21 @@ pub fn measure(code: Code, crystal: Crystal, effort: Effort, seed: u64) -> Tally
   while tally.pages < effort.pages {
     invariant tally.pages <= effort.pages and tally.failures < effort.failures
 
-    // Whatever the rounds' sizes, no page so far was skipped or counted twice.
+    // Whatever the waves' sizes, no page so far was skipped or counted twice.
     invariant experiment.is_counted(0, tally)
 
     first = tally.pages
-    round = min(round_pages(tally, effort), effort.pages - first)
-    size = min(round.ceil_div(min_round_batches).round_up(lanes), max_batch_pages)
-    batches = parallel.filled_by(round.ceil_div(size), batch => {
-      pages = min(size, round - batch * size)
+    wave = min(wave_pages(tally, effort), effort.pages - first)
+    size = min(wave.ceil_div(min_wave_batches).round_up(lanes), max_batch_pages)
+    batches = parallel.filled_by(wave.ceil_div(size), batch => {
+      pages = min(size, wave - batch * size)
       try_pages(code, detector, Effort { ..effort, pages }, seed, first + batch * size)
     })
 
     for at, batch in batches {
-      invariant tally.pages == first + min(at * size, round) and tally.failures < effort.failures
+      invariant tally.pages == first + min(at * size, wave) and tally.failures < effort.failures
 
-      prove at * size < round and experiment.is_counted(first + at * size, batch)
+      prove at * size < wave and experiment.is_counted(first + at * size, batch)
       failures = effort.failures - tally.failures
       if batch.failures >= failures {
         // The last failure is in this batch, so it's tried again to stop on that very page.
@@ -72,12 +74,12 @@ pub fn measure(code: Code, crystal: Crystal, effort: Effort, seed: u64) -> Tally
   tally
 }
 
-// Pages past the last failure are wasted, so a round goes about halfway to where that's expected.
+// Pages past the last failure are wasted, so a wave goes about halfway to where that's expected.
 // It's never shorter than if every page failed.
-fn round_pages(tally: Tally, effort: Effort) -> Count {
-  failures_left = min(effort.failures - tally.failures, max_round_pages)
-  pages_each = (tally.pages / (tally.failures + 1) / 2).clamp(1, max_round_pages)
-  min(failures_left * pages_each, max_round_pages).round_up(lanes)
+fn wave_pages(tally: Tally, effort: Effort) -> Count {
+  failures_left = min(effort.failures - tally.failures, max_wave_pages)
+  pages_each = (tally.pages / (tally.failures + 1) / 2).clamp(1, max_wave_pages)
+  min(failures_left * pages_each, max_wave_pages).round_up(lanes)
 }
 
 // Tries the pages from number `first` on, in order, until it reaches either of the effort's limits.

@@ -6,7 +6,7 @@ import ./plain_encoder
 
 const small = builder.build(Shape { words: 8, layers: 4, weight: 3 }, 1) else panic("no code")
 
-// Tries one page at a time, with no rounds or batches, and nothing kept from page to page.
+// Tries one page at a time, with no waves or batches, and nothing kept from page to page.
 fn plain_measure(code: Code, crystal: Crystal, effort: Effort, seed: u64) -> Tally {
   var pages = 0, failures = 0, wrong_codewords = 0, wrong_bits = 0
   blank = List.filled(code.words, u64(0))
@@ -27,7 +27,7 @@ fn plain_measure(code: Code, crystal: Crystal, effort: Effort, seed: u64) -> Tal
   Tally { pages, failures, wrong_codewords, wrong_bits }
 }
 
-test "batches and rounds count as a plain loop does, wherever it stops" {
+test "batches and waves count as a plain loop does, wherever it stops" {
   crystal = Crystal.new(Decibels.units(700), 0.05)
   effort = Effort { pages: each(1, 64, 65, 513, 1100), failures: each(1, 40, 2000), iterations: 5 }
   expect measure(small, crystal, effort, 9) == plain_measure(small, crystal, effort, 9)
