@@ -3,10 +3,10 @@
 // A page is a picture 64 pixels wide, with a row for each word. A lit pixel has amplitude 1, and a
 // dark one 0. Each lit neighbor (left, right, above or below) leaks `blur` into a pixel, and the
 // crystal scatters light into it, which adds a complex Gaussian. The detector can't see phase, so
-// it measures the magnitude, and rounds that down to one of 32 levels.
+// it measures the magnitude, and rounds that down to one of 32 shades.
 //
-// So a pixel's level depends only on its scene: its own bit, and how many neighbors are lit. The
-// chance of each level in each scene is worked out once, and a pixel is then read by one lookup.
+// So a pixel's shade depends only on its scene: its own bit, and how many neighbors are lit. The
+// chance of each shade in each scene is worked out once, and a pixel is then read by one lookup.
 import math { pi }
 import ./alias
 import ./code { word_bits }
@@ -26,64 +26,64 @@ pub type SoftWord = [i8; word_bits]
 pub const max_soft = 15
 const soft_per_nat = 2.0
 
-pub const levels = alias.outcomes
-const levels_per_amplitude = 24.0
+pub const shades = alias.outcomes
+const shades_per_amplitude = 24.0
 pub const neighbor_counts = 5
 const scenes = 2 * neighbor_counts
 
-// Each level's chance is rounded to a whole number of draws, so a smaller raw error rate than this
+// Each shade's chance is rounded to a whole number of draws, so a smaller raw error rate than this
 // can round away to nothing.
-pub const least_error_rate = F64(levels) / F64(alias.total_weight)
+pub const least_error_rate = F64(shades) / F64(alias.total_weight)
 
 pub type Crystal {
-  pub readonly slots: [u32; scenes * levels],  // an alias table for each scene
-  pub readonly soft_of_level: [i8; levels],
+  pub readonly slots: [u32; scenes * shades],  // an alias table for each scene
+  pub readonly soft_of_shade: [i8; shades],
   pub readonly raw_error_rate: F64,  // of the bits inside a random page, before decoding
 }
 
 pub fn Crystal.new(snr: Snr, blur: Blur) -> Crystal {
   sigma = scatter_sigma(snr)
-  var slots = [u32(0); scenes * levels]
-  var chances = [[0.0; levels]; 2]  // of each bit together with each level
+  var slots = [u32(0); scenes * shades]
+  var chances = [[0.0; shades]; 2]  // of each bit together with each shade
   for bit in 0..2 {
     for lit, ways in [1, 4, 6, 4, 1] {  // Five bits have 32 patterns, all equally likely.
-      weights = level_weights(F64(bit) + blur * F64(lit), sigma)
-      slots.chunk(bit * neighbor_counts + lit, levels).copy_from(alias.entries(weights))
-      for level, weight in weights {
-        chances[bit][level] += F64(ways * weight) / F64(32 * alias.total_weight)
+      weights = shade_weights(F64(bit) + blur * F64(lit), sigma)
+      slots.chunk(bit * neighbor_counts + lit, shades).copy_from(alias.entries(weights))
+      for shade, weight in weights {
+        chances[bit][shade] += F64(ways * weight) / F64(32 * alias.total_weight)
       }
     }
   }
 
-  var soft_of_level = [i8(0); levels], raw_error_rate = 0.0
-  for level in 0..levels {
-    soft_of_level[level] = soft_value(chances[0][level], chances[1][level])
-    raw_error_rate += min(chances[0][level], chances[1][level])
+  var soft_of_shade = [i8(0); shades], raw_error_rate = 0.0
+  for shade in 0..shades {
+    soft_of_shade[shade] = soft_value(chances[0][shade], chances[1][shade])
+    raw_error_rate += min(chances[0][shade], chances[1][shade])
   }
 
-  Crystal { slots, soft_of_level, raw_error_rate }
+  Crystal { slots, soft_of_shade, raw_error_rate }
 }
 
 // The standard deviation of each of the scattered light's two components.
 fn scatter_sigma(snr: Snr) -> F64 { (0.5 / F64(10).pow(F64(snr.units) / 1000.0)).sqrt() }
 
 fn soft_value(if_dark: F64, if_lit: F64) -> i8 {
-  if if_dark == if_lit { return 0 }  // This includes a level that never occurs.
+  if if_dark == if_lit { return 0 }  // This includes a shade that never occurs.
   i8((soft_per_nat * (if_dark / if_lit).ln()).round().to_int_clamped(-max_soft, max_soft))
 }
 
-// The top level takes everything that's too bright for the others.
-fn level_weights(amplitude: F64, sigma: F64) -> [Int; levels] {
-  var weights = [0; levels], below = 0
-  for level in 0..levels - 1 {
-    chance = rice_cdf(F64(level + 1) / levels_per_amplitude, amplitude, sigma)
+// The top shade takes everything that's too bright for the others.
+fn shade_weights(amplitude: F64, sigma: F64) -> [Int; shades] {
+  var weights = [0; shades], below = 0
+  for shade in 0..shades - 1 {
+    chance = rice_cdf(F64(shade + 1) / shades_per_amplitude, amplitude, sigma)
     through = (chance * F64(alias.total_weight)).round().to_int(below, alias.total_weight)
       else panic("a cumulative chance rises from 0 to 1")
-    weights[level] = through - below
+    weights[shade] = through - below
     below = through
   }
 
-  weights[levels - 1] = alias.total_weight - below
+  weights[shades - 1] = alias.total_weight - below
   weights
 }
 

@@ -2,7 +2,7 @@ import random
 import ./plain_detector
 
 // The crystal as the top of crystal.stet describes it, with no tables.
-fn plain_level(page: [u64], row: Int, x: Int, snr_db: F64, blur: F64, edit rng: random.Rng) -> Int {
+fn plain_shade(page: [u64], row: Int, x: Int, snr_db: F64, blur: F64, edit rng: random.Rng) -> Int {
   neighbors = [(row - 1, x), (row + 1, x), (row, x - 1), (row, x + 1)]
   leak = blur * F64(neighbors.count(((r, c)) => is_lit(page, r, c)))
   amplitude = leak + if is_lit(page, row, x) { 1.0 } else { 0.0 }
@@ -27,8 +27,8 @@ test "each pixel reads as it would by simulating the light" {
   for _ in 0..1000 {
     plain_detector.read(crystal, page, edit rng, edit soft)
     for at in 0..3 * 64 {
-      level = plain_level(page, at / 64, at % 64, snr_db, blur, edit rng)
-      difference = Int(soft[at / 64][at % 64]) - crystal.soft_of_level[level]
+      shade = plain_shade(page, at / 64, at % 64, snr_db, blur, edit rng)
+      difference = Int(soft[at / 64][at % 64]) - crystal.soft_of_shade[shade]
       sums[at] += difference
       squares[at] += difference * difference
     }

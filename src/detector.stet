@@ -10,7 +10,7 @@ import cpu/simd
 import cpu/simd512
 import ./alias
 import ./code { Shift, bit_of, word_bits }
-import ./crystal { Crystal, SoftWord, levels, neighbor_counts }
+import ./crystal { Crystal, SoftWord, shades, neighbor_counts }
 import ./exposure { Exposure, half_of, lit_around, reading_of }
 import ./streams { Lane, Streams, Words, lanes, page_of }
 
@@ -21,19 +21,19 @@ const patch_pixels = lanes * patch_width
 type Patch = [u8; patch_pixels]
 
 // A byte for each slot of a dark pixel, and then for each slot of a lit one.
-type Table = [u8; 2 * levels]
+type Table = [u8; 2 * shades]
 
 // By the count of lit neighbors: each entry's top byte, and the reading for a draw above the entry.
 // `pairs` has the two together, for vectors that are too narrow to shuffle a table.
 type Tables {
   tops: [Table; neighbor_counts],
   alias_readings: [Table; neighbor_counts],
-  pairs: [u32; neighbor_counts * 2 * levels],
+  pairs: [u32; neighbor_counts * 2 * shades],
 }
   where every count in 0..neighbor_counts {
-    every index in 0..2 * levels {
-      u8.wrap(pairs[count * 2 * levels + index]) == tops[count][index]
-        and u8.wrap(pairs[count * 2 * levels + index] >> 8) == alias_readings[count][index]
+    every index in 0..2 * shades {
+      u8.wrap(pairs[count * 2 * shades + index]) == tops[count][index]
+        and u8.wrap(pairs[count * 2 * shades + index] >> 8) == alias_readings[count][index]
     }
   }
 
@@ -42,11 +42,11 @@ pub type Detector {
   tables: Tables,
   own_readings: Table,  // for a draw that's below the entry
 }
-  claim every index in 0..2 * levels {
-    @own_readings[index] == u8.wrap(@crystal.soft_of_level[index % levels])
+  claim every index in 0..2 * shades {
+    @own_readings[index] == u8.wrap(@crystal.soft_of_shade[index % shades])
   }
   claim every count in 0..neighbor_counts {
-    every index in 0..2 * levels {
+    every index in 0..2 * shades {
       has_entry(
         @crystal,
         count,
@@ -60,18 +60,18 @@ pub type Detector {
 pub fn Detector.new(crystal: Crystal) -> Detector {
   claim identical(result.crystal, crystal)
 
-  blank = [u8(0); 2 * levels]
+  blank = [u8(0); 2 * shades]
   var tops = [blank; neighbor_counts], alias_readings = [blank; neighbor_counts]
-  var pairs = [u32(0); neighbor_counts * 2 * levels], own_readings = blank
-  for index in 0..2 * levels {
-    (bit, slot) = (index / levels, index % levels)
-    own_readings[index] = u8.wrap(crystal.soft_of_level[slot])
+  var pairs = [u32(0); neighbor_counts * 2 * shades], own_readings = blank
+  for index in 0..2 * shades {
+    (bit, slot) = (index / shades, index % shades)
+    own_readings[index] = u8.wrap(crystal.soft_of_shade[slot])
     for count in 0..neighbor_counts {
-      entry = crystal.slots[(bit * neighbor_counts + count) * levels + slot]
-      (top, reading) = (u8(entry >> 24), u8.wrap(crystal.soft_of_level[alias.slot_of(entry)]))
+      entry = crystal.slots[(bit * neighbor_counts + count) * shades + slot]
+      (top, reading) = (u8(entry >> 24), u8.wrap(crystal.soft_of_shade[alias.slot_of(entry)]))
       tops[count][index] = top
       alias_readings[count][index] = reading
-      pairs[count * 2 * levels + index] = u32(top) | (u32(reading) << 8)
+      pairs[count * 2 * shades + index] = u32(top) | (u32(reading) << 8)
     }
   }
 
@@ -356,12 +356,12 @@ inline fn Detector.read_patch(self, band: Band, patch: BandPatch, draws: Draws) 
   var index = [u8(0); patch_pixels]
   lit = band.scenes[0][patch]
   for k in 0..patch_pixels {
-    slot = low_bytes[k] & (levels - 1)
-    index[k] = if (lit >> k) & 1 == 1 { slot + levels } else { slot }
+    slot = low_bytes[k] & (shades - 1)
+    index[k] = if (lit >> k) & 1 == 1 { slot + shades } else { slot }
   }
 
   prove every k in 0..patch_pixels {
-    index[k] & (2 * levels - 1) == index_of(bit_of(lit, k), draw_of(draws, k))
+    index[k] & (2 * shades - 1) == index_of(bit_of(lit, k), draw_of(draws, k))
   }
 
   crowding = [
@@ -418,7 +418,7 @@ inline fn entries_by_gathers(tables: Tables, crowding: [u64; 4], index: Patch) -
   counts = counts_of(crowding)
   var pairs = [u32(0); patch_pixels], tops = [u8(0); patch_pixels], readings = [u8(0); patch_pixels]
   for k in 0..patch_pixels {
-    pairs[k] = tables.pairs[Int(u32(counts[k]) * 2 * levels + u32(index[k] & (2 * levels - 1)))]
+    pairs[k] = tables.pairs[Int(u32(counts[k]) * 2 * shades + u32(index[k] & (2 * shades - 1)))]
   }
 
   for k in 0..patch_pixels { tops[k] = u8.wrap(pairs[k]) }
@@ -444,7 +444,7 @@ spec fn are_entries(
   index: Patch,
 ) -> Bool {
   every k in 0..patch_pixels {
-    (count, at) = (lit_neighbors(crowding, k), Int(index[k] & (2 * levels - 1)))
+    (count, at) = (lit_neighbors(crowding, k), Int(index[k] & (2 * shades - 1)))
     entries.0[k] == tables.tops[count][at] and entries.1[k] == tables.alias_readings[count][at]
   }
 }
@@ -566,8 +566,8 @@ inline fn Detector.read_pixel(self, band: Band, patch: BandPatch, draws: Draws, 
   }
 
   draw = u32.wrap(draws[at % patch_width / 2][at / patch_width] >> (at % 2 * 32))
-  entry = @crystal.slots[scene * levels + alias.slot_of(draw)]
-  @crystal.soft_of_level[alias.outcome(draw, entry)]
+  entry = @crystal.slots[scene * shades + alias.slot_of(draw)]
+  @crystal.soft_of_shade[alias.outcome(draw, entry)]
 }
 
 inline fn bit_at(word: u64, x: Shift) -> Int {
@@ -577,11 +577,11 @@ inline fn bit_at(word: u64, x: Shift) -> Int {
 }
 
 inline fn look_up(table: Table, index: Patch) -> Patch {
-  claim every k in 0..patch_pixels { result[k] == table[index[k] & (2 * levels - 1)] }
+  claim every k in 0..patch_pixels { result[k] == table[index[k] & (2 * shades - 1)] }
 
   entries = copy table
   var found = [u8(0); patch_pixels]
-  for k in 0..patch_pixels { found[k] = entries[Int(index[k] & (2 * levels - 1))] }
+  for k in 0..patch_pixels { found[k] = entries[Int(index[k] & (2 * shades - 1))] }
   found
 }
 

@@ -2,7 +2,7 @@
 // proved to work out, and none of it is built into the program.
 import ./alias
 import ./code { bit_of, word_bits }
-import ./crystal { Crystal, SoftWord, levels, neighbor_counts }
+import ./crystal { Crystal, SoftWord, shades, neighbor_counts }
 import ./stream { Stream }
 
 // All that a page's readings depend on.
@@ -64,6 +64,6 @@ pub spec fn reading_of(crystal: Crystal, is_lit: Bool, lit_neighbors: Int, draw:
   require 0 <= lit_neighbors < neighbor_counts
 
   scene = Int(is_lit) * neighbor_counts + lit_neighbors
-  entry = crystal.slots[scene * levels + alias.slot_of(draw)]
-  crystal.soft_of_level[alias.outcome(draw, entry)]
+  entry = crystal.slots[scene * shades + alias.slot_of(draw)]
+  crystal.soft_of_shade[alias.outcome(draw, entry)]
 }

@@ -2,7 +2,7 @@
 import random
 import ./alias
 import ./code { word_bits }
-import ./crystal { Crystal, SoftWord, levels, neighbor_counts }
+import ./crystal { Crystal, SoftWord, shades, neighbor_counts }
 
 // Reads the page through fresh noise. Beyond its edges everything is dark.
 pub fn read(crystal: Crystal, page: [u64], edit rng: random.Rng, edit soft: [SoftWord]) {
@@ -18,12 +18,12 @@ pub fn read(crystal: Crystal, page: [u64], edit rng: random.Rng, edit soft: [Sof
 
     scene = scenes_of(page.get(row - 1) else 0, word, page.get(row + 1) else 0)
     for k in 0..word_bits {
-      entry = crystal.slots[Int(u32(scene[k]) * levels + alias.slot_of(draws[k]))]
+      entry = crystal.slots[Int(u32(scene[k]) * shades + alias.slot_of(draws[k]))]
       seen[k] = u8(alias.outcome(draws[k], entry))
     }
 
     for k in 0..word_bits {
-      soft[row][k] = crystal.soft_of_level[Int(seen[k] & (levels - 1))]
+      soft[row][k] = crystal.soft_of_shade[Int(seen[k] & (shades - 1))]
     }
   }
 }

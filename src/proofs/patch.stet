@@ -5,10 +5,10 @@ part of detector
 spec fn has_entry(crystal: Crystal, count: Int, index: Int, top: u8, alias_reading: u8) -> Bool {
   opaque
 
-  require 0 <= count < neighbor_counts, 0 <= index < 2 * levels
+  require 0 <= count < neighbor_counts, 0 <= index < 2 * shades
 
-  entry = crystal.slots[(index / levels * neighbor_counts + count) * levels + index % levels]
-  top == entry >> 24 and alias_reading == u8.wrap(crystal.soft_of_level[alias.slot_of(entry)])
+  entry = crystal.slots[(index / shades * neighbor_counts + count) * shades + index % shades]
+  top == entry >> 24 and alias_reading == u8.wrap(crystal.soft_of_shade[alias.slot_of(entry)])
 }
 
 spec fn draw_of(draws: Draws, pixel: Shift) -> u32 {
@@ -19,7 +19,7 @@ spec fn Band.crowding(self, patch: BandPatch) -> [u64; 4] {
   [@scenes[1][patch], @scenes[2][patch], @scenes[3][patch], @scenes[4][patch]]
 }
 
-spec fn index_of(is_lit: Bool, draw: u32) -> Int { Int(is_lit) * levels + alias.slot_of(draw) }
+spec fn index_of(is_lit: Bool, draw: u32) -> Int { Int(is_lit) * shades + alias.slot_of(draw) }
 
 proof fn Detector.bytes_are_enough(self, is_lit: Bool, count: Size, draw: u32) {
   require count < neighbor_counts
