@@ -12,7 +12,7 @@ import ./alias
 import ./code { Shift, bit_of, word_bits }
 import ./crystal { Crystal, SoftWord, shades, neighbor_counts }
 import ./exposure { Exposure, half_of, lit_around, reading_of }
-import ./streams { Lane, Streams, Words, lanes, page_of }
+import ./lane_streams { Lane, LaneStreams, Words, lanes, page_of }
 
 // A patch is eight adjacent pixels of a row, in each of the eight pages.
 const patch_width = 8
@@ -110,7 +110,7 @@ pub fn Band.new() -> Band {
 pub simd fn Detector.read(
   self,
   pages: [Words],
-  streams: Streams,
+  streams: LaneStreams,
   edit band: Band,
   edit soft: [SoftWord],
 ) {
@@ -193,7 +193,11 @@ pub simd fn Detector.read(
   }
 }
 
-inline fn next_draws(edit noise: Streams, scan: ProofOnly<Scan>, patch: ProofOnly<Size>) -> Draws {
+inline fn next_draws(
+  edit noise: LaneStreams,
+  scan: ProofOnly<Scan>,
+  patch: ProofOnly<Size>,
+) -> Draws {
   proved require noise.are_after(scan.streams, 4 * patch)
   claim noise.are_after(scan.streams, 4 * (patch + 1)) and scan.has_draws(patch, result)
 

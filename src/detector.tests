@@ -4,7 +4,7 @@ import ./plain_detector
 
 fn expect_plain_readings(crystal: Crystal, pages: [Words], seed: u64) {
   var soft = List.filled(lanes * pages.size, [i8(0); 64]), band = Band.new()
-  Detector.new(crystal).read(pages, Streams.new(seed, 0), edit band, edit soft)
+  Detector.new(crystal).read(pages, LaneStreams.new(seed, 0), edit band, edit soft)
   for lane in 0..lanes {
     var rng = random.stream(seed, lane), plain = List.filled(pages.size, [i8(0); 64])
     plain_detector.read(crystal, pages.map(words => words[lane]), edit rng, edit plain)
@@ -13,7 +13,7 @@ fn expect_plain_readings(crystal: Crystal, pages: [Words], seed: u64) {
 }
 
 fn random_pages(rows: Size, seed: u64) -> List<Words> {
-  var streams = Streams.new(seed, lanes)
+  var streams = LaneStreams.new(seed, lanes)
   List.filled_by(rows, _ => streams.next())
 }
 

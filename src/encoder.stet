@@ -3,7 +3,7 @@ part proofs/encoder
 
 import cpu/simd512
 import ./code { Block, Code, staircase_sum, sum_of }
-import ./streams { Words, lanes, page_of }
+import ./lane_streams { Words, lanes, page_of }
 
 // Fills in the pages' parity, which comes before their data.
 pub simd fn encode(code: Code, edit pages: [Words]) {

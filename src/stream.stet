@@ -1,5 +1,5 @@
 // One page's random numbers: xoshiro256**, seeded by SplitMix64. This is what each lane of
-// `Streams` is proved to give, and none of it is built into the program.
+// `LaneStreams` is proved to give, and none of it is built into the program.
 
 pub spec data Stream { a: u64, b: u64, c: u64, d: u64 }
 

@@ -12,7 +12,7 @@ import ./detector { Band, Detector }
 import ./encoder
 import ./experiment { Experiment, distance }
 import ./stream { Stream }
-import ./streams { Streams, Words, lanes, page_of }
+import ./lane_streams { LaneStreams, Words, lanes, page_of }
 
 pub type Count = Int where it >= 1, "has to be at least 1"
 
@@ -139,7 +139,7 @@ inline fn write_pages(
   first: Int,
   edit pages: [Words],
   experiment: ProofOnly<Experiment>,
-) -> Streams {
+) -> LaneStreams {
   require pages.size == code.words
   proved require identical(experiment.code, code), experiment.seed == seed
   claim every lane in 0..lanes {
@@ -148,7 +148,7 @@ inline fn write_pages(
       and result.lane(lane) == experiment.exposure(first + lane).noise
   }
 
-  var streams = Streams.new(seed, first)
+  var streams = LaneStreams.new(seed, first)
   streams.fill(edit pages[code.parity_words()..])
   prove every lane in 0..lanes {
     encoder.encoded(code, page_of(pages, lane)[code.parity_words()..])

@@ -2,7 +2,7 @@
 part of detector
 
 // One call of `read`. Here patches are numbered from the top of the pages.
-spec data Scan { crystal: Crystal, pages: List<Words>, streams: Streams }
+spec data Scan { crystal: Crystal, pages: List<Words>, streams: LaneStreams }
 
 spec fn Scan.exposure(self, lane: Lane) -> Exposure {
   Exposure { crystal: @crystal, page: page_of(@pages, lane), noise: @streams.lane(lane) }

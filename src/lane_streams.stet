@@ -1,5 +1,6 @@
 // Eight of `random`'s streams side by side, one in each vector lane. They give exactly the numbers
-// that `random.stream` does, which are xoshiro256**'s, seeded by SplitMix64.
+// that `random.stream` does, which are xoshiro256**'s, seeded by SplitMix64. This is the tuned code
+// for the definition in stream.stet.
 import cpu/simd512
 import ./stream { Stream }
 
@@ -13,9 +14,9 @@ pub spec fn page_of(pages: [Words], lane: Lane) -> List<u64> { pages.map(words =
 
 // The usual state (a, b, c, d) is kept as b, and the next step's b, a and b ^ d. That gives the
 // same numbers, and a step takes one instruction less.
-pub type Streams { b: Words, next_b: Words, next_a: Words, next_mix: Words }
+pub type LaneStreams { b: Words, next_b: Words, next_a: Words, next_mix: Words }
 
-pub spec fn Streams.lane(self, k: Lane) -> Stream {
+pub spec fn LaneStreams.lane(self, k: Lane) -> Stream {
   usual_state(@b[k], @next_b[k], @next_a[k], @next_mix[k])
 }
 
@@ -29,12 +30,12 @@ spec fn usual_state(b: u64, next_b: u64, next_a: u64, next_mix: u64) -> Stream {
 const splitmix_step: u64 = 0x9e37_79b9_7f4a_7c15
 
 // Returns the seed's streams from number `first` on.
-pub simd fn Streams.new(seed: u64, first: Int) -> Streams {
+pub simd fn LaneStreams.new(seed: u64, first: Int) -> LaneStreams {
   claim every k in 0..lanes { result.lane(k) == Stream.numbered(seed, first + k) }
 
   simd512.enable()
 
-  var streams = Streams {
+  var streams = LaneStreams {
     b: [0; lanes],
     next_b: [0; lanes],
     next_a: [0; lanes],
@@ -65,7 +66,7 @@ inline fn splitmix(start: u64, steps: u64) -> u64 {
   bits ^ (bits >> 31)
 }
 
-pub inline fn Streams.next(edit self) -> Words {
+pub inline fn LaneStreams.next(edit self) -> Words {
   claim every k in 0..lanes {
     result[k] == (old self).lane(k).first() and @lane(k) == (old self).lane(k).rest()
   }
@@ -84,7 +85,7 @@ pub inline fn Streams.next(edit self) -> Words {
 }
 
 // Fills `words` with the streams' next numbers.
-pub simd fn Streams.fill(edit self, edit words: [Words]) {
+pub simd fn LaneStreams.fill(edit self, edit words: [Words]) {
   claim every at in 0..words.size {
     every k in 0..lanes { words[at][k] == (old self).lane(k).number(at) }
   }
@@ -99,7 +100,7 @@ pub simd fn Streams.fill(edit self, edit words: [Words]) {
   self = streams
 }
 
-pub spec fn Streams.are_after(self, start: Streams, count: Int) -> Bool {
+pub spec fn LaneStreams.are_after(self, start: LaneStreams, count: Int) -> Bool {
   every k in 0..lanes { @lane(k) == start.lane(k).after(count) }
 }
 

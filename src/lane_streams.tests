@@ -1,7 +1,7 @@
 import random
 
 fn expect_streams_of_random(seed: u64, first: Int) {
-  var streams = Streams.new(seed, first)
+  var streams = LaneStreams.new(seed, first)
   var plain = List.filled_by(lanes, k => random.stream(seed, first + k))
   for _ in 0..40 {
     numbers = streams.next()
