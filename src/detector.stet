@@ -78,30 +78,43 @@ pub fn Detector.new(crystal: Crystal) -> Detector {
   Detector { crystal, tables: Tables { tops, alias_readings, pairs }, own_readings }
 }
 
-// Each number from a stream is two pixels' draws.
-type Draws = [Words; patch_width / 2]
+// Each number from a stream is two pixels' draws, the first in its low half. So a patch takes this
+// many numbers from each page's stream.
+const numbers_per_patch = patch_width / 2
+type Draws = [Words; numbers_per_patch]
+
+// A patch's scenes are kept as masks. Mask 0 has the pixels that are lit, and mask n, from 1 on,
+// has those with at least n lit neighbors.
+const lit_mask = 0
+const max_neighbors = neighbor_counts - 1
+const scene_masks = 1 + max_neighbors
+
+// Each mask, for each patch of a row.
+type Scenes = [[u64; patches]; scene_masks]
 
 // A branch on each tie would be unpredictable, so ties are put aside until a band of rows is read.
 const band_rows = 8
 const band_patches = band_rows * patches
 type BandPatch = Int where 0 <= it < band_patches
-type BandScenes = [[u64; band_patches]; neighbor_counts]  // as in Scenes
+type BandScenes = [[u64; band_patches]; scene_masks]  // as in Scenes
 
 // The working memory for reading, which can be reused.
 pub type Band {
   scenes: BandScenes,
 
-  // For each patch that has ties: its number, its draws, and a mask of the pixels that tied.
+  // For each patch that has ties: its number, its draws, and in `ties` the pixels that tied.
   patches: [BandPatch; band_patches],
   draws: [Draws; band_patches],
+
+  // `settle` loads the next entry before it knows whether there is one, so the last is a spare.
   ties: [u64; band_patches + 1],
 }
 
 pub fn Band.new() -> Band {
   Band {
-    scenes: [[0; band_patches]; neighbor_counts],
+    scenes: [[0; band_patches]; scene_masks],
     patches: [0; band_patches],
-    draws: [[[0; lanes]; patch_width / 2]; band_patches],
+    draws: [[[0; lanes]; numbers_per_patch]; band_patches],
     ties: [0; band_patches + 1],
   }
 }
@@ -137,7 +150,7 @@ pub simd fn Detector.read(
   for row in 0..pages.size {
     invariant tie_count <= row % band_rows * patches
     invariant row < pages.size or tie_count == 0
-    invariant noise.are_after(streams, 4 * row * patches)
+    invariant noise.are_after(streams, numbers_per_patch * row * patches)
     invariant scan.has_scenes(band.scenes, band_start(row), row % band_rows * patches)
     invariant scan.has_ties(band, band_start(row), tie_count, row % band_rows * patches)
     invariant scan.is_read(soft, band, band_start(row), tie_count, row * patches)
@@ -153,7 +166,7 @@ pub simd fn Detector.read(
     var readings = [dark; patches]
     for patch in 0..patches {
       invariant tie_count <= first + patch
-      invariant noise.are_after(streams, 4 * (row * patches + patch))
+      invariant noise.are_after(streams, numbers_per_patch * (row * patches + patch))
       invariant scan.has_ties(band, base, tie_count, first + patch)
       invariant scan.is_read(soft, band, base, tie_count, row * patches)
       invariant every done in 0..patch {
@@ -198,12 +211,13 @@ inline fn next_draws(
   scan: ProofOnly<Scan>,
   patch: ProofOnly<Size>,
 ) -> Draws {
-  proved require noise.are_after(scan.streams, 4 * patch)
-  claim noise.are_after(scan.streams, 4 * (patch + 1)) and scan.has_draws(patch, result)
+  proved require noise.are_after(scan.streams, numbers_per_patch * patch)
+  claim noise.are_after(scan.streams, numbers_per_patch * (patch + 1))
+    and scan.has_draws(patch, result)
 
-  var draws = [[u64(0); lanes]; patch_width / 2]
-  for pair in 0..patch_width / 2 {
-    invariant noise.are_after(scan.streams, 4 * patch + pair)
+  var draws = [[u64(0); lanes]; numbers_per_patch]
+  for pair in 0..numbers_per_patch {
+    invariant noise.are_after(scan.streams, numbers_per_patch * patch + pair)
 
     draws[pair] = noise.next()
   }
@@ -228,21 +242,21 @@ inline fn Band.put_aside(edit self, edit count: Size, patch: BandPatch, draws: D
   }
 
   @patches[count] = patch
-  for pair in 0..patch_width / 2 { @draws[count][pair] = draws[pair] }
+  for pair in 0..numbers_per_patch { @draws[count][pair] = draws[pair] }
   @ties[count] = ties
   count += Int(ties != 0)
 }
 
 inline fn store_scenes(scenes: Scenes, first: Size, edit stored: BandScenes) {
   require first + patches <= band_patches
-  claim every mask in 0..neighbor_counts {
+  claim every mask in 0..scene_masks {
     every patch in 0..first + patches {
       stored[mask][patch]
         == if patch < first { (old stored)[mask][patch] } else { scenes[mask][patch - first] }
     }
   }
 
-  for at in 0..neighbor_counts {
+  for at in 0..scene_masks {
     for patch in 0..patches { stored[at][first + patch] = scenes[at][patch] }
   }
 }
@@ -259,21 +273,17 @@ inline fn store_row(readings: [Words; patches], rows: Size, row: Size, edit soft
   }
 }
 
-// For each patch of a row, masks of the pixels that are lit, and then of those that have at least
-// one, two, three and four lit neighbors.
-type Scenes = [[u64; patches]; neighbor_counts]
-
 inline fn scenes_of(above: Words, words: Words, below: Words) -> Scenes {
-  claim every mask in 0..neighbor_counts {
+  claim every mask in 0..scene_masks {
     every patch in 0..patches {
       is_mask(above, words, below, mask, patch, result[mask][patch])
     }
   }
 
-  var scenes = [words; neighbor_counts]
+  var scenes = [words; scene_masks]
   for k in 0..lanes {
     invariant every done in 0..k {
-      every mask in 1..neighbor_counts {
+      every mask in 1..scene_masks {
         scenes[mask][done] == crowding_of(above[done], words[done], below[done])[mask - 1]
       }
     }
@@ -283,8 +293,8 @@ inline fn scenes_of(above: Words, words: Words, below: Words) -> Scenes {
   }
 
   spec by_page = scenes
-  for at in 0..neighbor_counts {
-    invariant every later in at..neighbor_counts { scenes[later] == by_page[later] }
+  for at in 0..scene_masks {
+    invariant every later in at..scene_masks { scenes[later] == by_page[later] }
     invariant every mask in 0..at {
       every patch in 0..patches {
         is_mask(above, words, below, mask, patch, scenes[mask][patch])
@@ -345,12 +355,12 @@ inline fn by_patch(by_page: Words) -> [u64; patches] {
 
 // Returns the patch's readings, and a mask of the pixels that tied, whose readings may be wrong.
 inline fn Detector.read_patch(self, band: Band, patch: BandPatch, draws: Draws) -> (Patch, u64) {
-  spec lit_mask = band.scenes[0][patch]
+  spec lit_pixels = band.scenes[lit_mask][patch]
   claim every k in 0..patch_pixels {
     bit_of(result.1, k)
       or i8.wrap(result.0[k]) == reading_of(
         @crystal,
-        bit_of(lit_mask, k),
+        bit_of(lit_pixels, k),
         lit_neighbors(band.crowding(patch), k),
         draw_of(draws, k),
       )
@@ -358,7 +368,7 @@ inline fn Detector.read_patch(self, band: Band, patch: BandPatch, draws: Draws) 
 
   (low_bytes, top_bytes) = ends_of(draws)
   var index = [u8(0); patch_pixels]
-  lit = band.scenes[0][patch]
+  lit = band.scenes[lit_mask][patch]
   for k in 0..patch_pixels {
     slot = low_bytes[k] & (shades - 1)
     index[k] = if (lit >> k) & 1 == 1 { slot + shades } else { slot }
@@ -478,7 +488,10 @@ inline fn ends_of(draws: Draws) -> (Patch, Patch) {
   (in_pixel_order(early, late, 0), in_pixel_order(early, late, 3))
 }
 
-// Replaces the middle two bytes of each of `outer`'s draws with the ends of one of `inner`'s.
+// Replaces the middle two bytes of each of `outer`'s draws with the ends of one of `inner`'s, so
+// that one vector has the ends of both. Each four bytes become outer's lowest, inner's lowest,
+// inner's highest and outer's highest. `k ^ 1` is what takes byte 1 from inner's 0, and byte 2 from
+// its 3.
 inline fn with_ends_inside(outer: [u8; 64], inner: [u8; 64]) -> [u8; 64] {
   var ends = [u8(0); 64]
   for k in 0..64 {
@@ -488,15 +501,22 @@ inline fn with_ends_inside(outer: [u8; 64], inner: [u8; 64]) -> [u8; 64] {
   ends
 }
 
-// Picks each pixel's lowest byte, or with a `flip` of 3 its highest. Two shuffles of one vector
-// each are quicker than one of both.
+// The mask has a byte for each page, and picks the last four of its eight pixels, whose ends are in
+// `late`. The first four's are in `early`.
+const late_pixels: u64 = 0xf0f0_f0f0_f0f0_f0f0
+
+// Picks each pixel's lowest byte, or with a `flip` of 3 its highest, which is the mirror image
+// among its four. Two shuffles of one vector each are quicker than one of both.
 inline fn in_pixel_order(early: [u8; 64], late: [u8; 64], flip: Int) -> Patch {
   var left = [u8(0); patch_pixels], right = [u8(0); patch_pixels]
   for k in 0..patch_pixels { left[k] = early[low_byte_of(k) ^ flip] }
   for k in 0..patch_pixels { right[k] = late[low_byte_of(k) ^ flip] }
-  choose(0xf0f0_f0f0_f0f0_f0f0, right, left)
+  choose(late_pixels, right, left)
 }
 
+// Where `with_ends_inside` leaves a pixel's lowest byte. Each page has eight bytes. An odd pixel's
+// draw is its number's high half, four bytes on, and the inner number's pixels are one byte on. So
+// a page's first four pixels are at its bytes 0, 4, 1 and 5, and so are its last four.
 inline fn low_byte_of(pixel: Int) -> Int { pixel / 8 * 8 + pixel % 2 * 4 + pixel % 4 / 2 }
 
 // Reads the pixels that tied, by the whole of their draws. The band ends with `row`.
@@ -554,19 +574,19 @@ inline fn Detector.settle(
 }
 
 inline fn Detector.read_pixel(self, band: Band, patch: BandPatch, draws: Draws, at: Shift) -> i8 {
-  spec is_lit = bit_of(band.scenes[0][patch], at)
+  spec is_lit = bit_of(band.scenes[lit_mask][patch], at)
   spec neighbors = lit_neighbors(band.crowding(patch), at)
-  proved require every mask in 1..neighbor_counts {
+  proved require every mask in 1..scene_masks {
     bit_of(band.scenes[mask][patch], at) == (neighbors >= mask)
   }
 
   claim result == reading_of(@crystal, is_lit, neighbors, draw_of(draws, at))
 
-  var scene = bit_at(band.scenes[0][patch], at) * neighbor_counts
-  for count in 1..neighbor_counts {
-    invariant scene == Int(is_lit) * neighbor_counts + min(neighbors, count - 1)
+  var scene = bit_at(band.scenes[lit_mask][patch], at) * neighbor_counts
+  for mask in 1..scene_masks {
+    invariant scene == Int(is_lit) * neighbor_counts + min(neighbors, mask - 1)
 
-    scene += bit_at(band.scenes[count][patch], at)
+    scene += bit_at(band.scenes[mask][patch], at)
   }
 
   draw = u32.wrap(draws[at % patch_width / 2][at / patch_width] >> (at % 2 * 32))

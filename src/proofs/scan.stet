@@ -19,7 +19,7 @@ spec fn x_of(patch: Int, pixel: Shift) -> Shift {
 spec fn is_in_mask(above: u64, word: u64, below: u64, mask: Int, x: Int) -> Bool {
   opaque
 
-  if mask == 0 { bit_of(word, x) } else { lit_around(above, word, below, x) >= mask }
+  if mask == lit_mask { bit_of(word, x) } else { lit_around(above, word, below, x) >= mask }
 }
 
 spec fn Scan.row(self, row: Int) -> Words { @pages.get(row) else [0; lanes] }
@@ -53,7 +53,7 @@ spec fn Scan.has_mask(self, mask: Int, patch: Int, bits: u64) -> Bool {
 
 // Whether a band that starts at patch `base` has the scenes of its first `count` patches.
 spec fn Scan.has_scenes(self, scenes: BandScenes, base: Int, count: Int) -> Bool {
-  count <= band_patches and every mask in 0..neighbor_counts {
+  count <= band_patches and every mask in 0..scene_masks {
     every patch in 0..count { @has_mask(mask, base + patch, scenes[mask][patch]) }
   }
 }
@@ -61,9 +61,9 @@ spec fn Scan.has_scenes(self, scenes: BandScenes, base: Int, count: Int) -> Bool
 spec fn Scan.has_draws(self, patch: Int, draws: Draws) -> Bool {
   opaque
 
-  every pair in 0..patch_width / 2 {
+  every pair in 0..numbers_per_patch {
     every lane in 0..lanes {
-      draws[pair][lane] == @streams.lane(lane).number(4 * patch + pair)
+      draws[pair][lane] == @streams.lane(lane).number(numbers_per_patch * patch + pair)
     }
   }
 }
@@ -82,22 +82,20 @@ proof fn Scan.band_gives_the_reading(
   draws: Draws,
   k: Shift,
 ) {
-  require every mask in 0..neighbor_counts {
-    @has_mask(mask, base + patch, band.scenes[mask][patch])
-  }
+  require every mask in 0..scene_masks { @has_mask(mask, base + patch, band.scenes[mask][patch]) }
 
   require @has_draws(base + patch, draws)
 
   spec count = lit_neighbors(band.crowding(patch), k)
   claim @reading(base + patch, k)
-    == reading_of(@crystal, bit_of(band.scenes[0][patch], k), count, draw_of(draws, k))
-  claim every mask in 1..neighbor_counts { bit_of(band.scenes[mask][patch], k) == (count >= mask) }
+    == reading_of(@crystal, bit_of(band.scenes[lit_mask][patch], k), count, draw_of(draws, k))
+  claim every mask in 1..scene_masks { bit_of(band.scenes[mask][patch], k) == (count >= mask) }
 
   (row, x, lane) = ((base + patch) / patches, x_of(base + patch, k), k / patch_width)
   (above, word, below) = (@row(row - 1)[lane], @row(row)[lane], @row(row + 1)[lane])
-  prove every mask in 0..neighbor_counts {
+  prove every mask in 0..scene_masks {
     bit_of(band.scenes[mask][patch], k)
-      == if mask == 0 { bit_of(word, x) } else { lit_around(above, word, below, x) >= mask }
+      == if mask == lit_mask { bit_of(word, x) } else { lit_around(above, word, below, x) >= mask }
   } by {
     unfold is_mask(
       @row(row - 1),
