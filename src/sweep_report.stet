@@ -1,10 +1,10 @@
 // Words a sweep's report.
 import ./bounds { usual_risk }
 import ./choice { Score, Decision, Evidence }
-import ./code { Code }
+import ./code { Code, word_bits }
 import ./curve { Curve, Point }
 import ./cycles
-import ./floor { Finding, Reason }
+import ./floor { Finding }
 import ./floor_rule
 import ./number_text { bit_error_rate, bounds_text, page_failure_rate, scientific, slope_text }
 import ./options { Options }
@@ -97,8 +97,15 @@ fn finding_text(finding: Finding) -> Text {
   }
 
   match finding {
-    :unseen(reason, bound) =>
-      "{reason_text(reason)}At {bound.snr} dB, any floor is under {scientific(bound.at_most, :up)}."
+    :unseen(reason, bound) => {
+      limit = "At {bound.snr} dB, any floor is under {scientific(bound.at_most, :up)}."
+      match reason {
+        :only_waterfall => "No floor was shown. {limit}"
+        :no_waterfall =>
+          "Failures weren't shown to fall a hundredfold, so this sweep can't show a floor.\n"
+            + "  {limit}"
+      }
+    }
     :seen(found) => {
       level = bounds_text(bounds.of(found.end.tally, usual_risk))
       (fall, earlier_fall) = (slope_text(found.fall, :up), slope_text(found.earlier_fall, :down))
@@ -108,28 +115,13 @@ fn finding_text(finding: Finding) -> Text {
   }
 }
 
-// Each ends with what parts it from the next sentence. The longer one needs a line to itself.
-table reason_text(reason: Reason) -> Str {
-  :only_waterfall => "No floor was shown. "
-  :no_waterfall   =>
-    "Failures weren't shown to fall a hundredfold, so this sweep can't show a floor.\n  "
-}
-
 pub fn conclusion(options: Options, scores: [Score]) -> Text {
-  spec words = options.page_bits / 64
-  claim if choice.decide(scores, options.target).best is some(parity) {
-    result.contains(
-      "Recommended: rate {Rate { data: words - parity, total: words }}: "
-        + "{((words - parity) * 64).with_commas()} bits of data "
-        + "and {(parity * 64).with_commas()} of parity.\n"
-    )
-  } else {
-    result.contains("No code was shown to meet the target.\n")
-  }
+  spec chosen = choice.decide(scores, options.target).best
+  claim result.contains(recommendation(options.page_bits / word_bits, chosen))
 
   Decision { evidence, best } = choice.decide(scores, options.target)
   verdict_table(options, evidence)
-    + report.recommendation(best.map(parity_words => describe(options.words(), parity_words)))
+    + recommendation(options.words(), best)
     + doubts(options, evidence, best)
 }
 
@@ -141,6 +133,19 @@ fn verdict_table(options: Options, evidence: [Evidence]) -> Text {
   }
 
   target_line(options) + indented_table(rows) + "\n"
+}
+
+fn recommendation(words: Size, best: Size?) -> Text {
+  claim if best is some(parity) {
+    result
+      == "Recommended: rate {Rate { data: words - parity, total: words }}: "
+        + "{((words - parity) * 64).with_commas()} bits of data "
+        + "and {(parity * 64).with_commas()} of parity.\n"
+  } else {
+    result.starts_with("No code")
+  }
+
+  report.recommendation(best.map(parity_words => describe(words, parity_words)))
 }
 
 // Names the codes that are leaner than the best, and still undecided.
