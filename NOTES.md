@@ -22,23 +22,18 @@ None.
 11. I'm told of a floor exactly when the table's joint bounds show one, by the rule in README.md.
 
 ## Other rules that a user would notice
-- The target is the share of pages that fail at `--snr`.
 - A rate is rounded to the nearest whole 64-bit word of parity, and a tie gets more parity. Rates
   that round to the same code are tried once, and the report gives the true rate.
 - A code needs at least three words of parity, at least as many as its weight, and one word of data.
 - Pages are 256 to 32,768 bits and weights are 2 to 8, so that building a code takes seconds, and
   giving up on one well under a minute. The signal-to-noise ratio is 0 to 30 dB, in hundredths, and
   blur is 0 to 0.25.
-- If any candidate can't be built without four-cycles in 20 attempts, an ordinary run is refused
-  before anything is measured. A search gives it a row that says "no code", and goes on.
+- If any code can't be built without four-cycles in 20 attempts, a sweep is refused before anything
+  is measured. A search gives such a candidate a row that says "no code", and goes on.
 - The crystal's own level is always added to the sweep, even if it's outside `--from` and `--to`.
 - A code depends only on the seed and its shape, and a level's counts don't depend on which other
   rates or levels are in the run.
-- A page that the decoder gives up on is a failure, even if only its parity bits are still wrong.
-- The bit error rate counts only bits of data, so it can be blank beside a failed page, in the
-  report or the CSV.
 - If the crystal misreads too few bits for its tables to resolve, the report says "under 7.46e-09".
-- A search says nothing of floors.
 - Bounds are printed to three digits and a floor's slopes to two places, both rounded outward. The
   target is printed exactly. Verdicts and floors use the unrounded numbers, so a floor's printed fall
   can be over three quarters of the printed one before it.
@@ -47,7 +42,5 @@ None.
 - In a search's later rounds, a limit that would pass 2^63 - 1 stays there. That's the most that an
   ordinary run accepts, and can't be reached.
 - If a target needs more than 2^63 - 1 clean pages, a search is refused with no `--pages` to name.
-- A search gives no advice about undecided candidates, even when it recommends nothing.
-- `--csv` refuses a `--target` that a sweep would refuse, though it has no use for one.
 - With `--csv`, `--search` or `--shifts` is named as the reason for a refusal before any other pair of
   options that can't go together.

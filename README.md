@@ -1,15 +1,23 @@
 # holocode
 
-A workbench for deciding how much of a holographic storage page to spend on parity. It builds
-quasi-cyclic LDPC codes at several rates, sends random pages through a simulated crystal over a sweep
-of noise levels, and recommends the leanest code that's shown to meet your target.
+holocode helps the designer of a holographic storage crystal decide how much of each page to spend on
+parity. It builds error-correcting codes (quasi-cyclic LDPC codes), sends random pages through a
+simulated crystal, and counts the pages that don't come back as they were written. It then recommends
+the leanest code, the one with the least parity, that's shown to meet your target.
+
+## Running a sweep
+Build the program, and give it your crystal's signal-to-noise ratio in dB, and your target. The target
+is the largest share of pages that may fail in that crystal.
 
     stet build -o tmp/holocode
     tmp/holocode --snr 10 --target 1e-4
 
-That tries five rates at 13 levels, 3.6 million pages of 2,304 bits, in about 1.5 seconds on four
-cores with AVX-512. Without it, they take about four times as long, and give the same counts. It
-prints a table for each code, and ends:
+This is a sweep, which tries each of several codes at each of several levels of noise. By default it
+tries five codes at 13 levels, from 6 to 12 dB, with pages of 2,304 bits. A level ends after 100,000
+pages (`--pages`) or 100 failures (`--failures`). The run takes about two seconds on four cores with
+AVX-512. Without AVX-512 it takes about four times as long, and gives the same counts.
+
+The report has a table for each code, with a row for each level, and it ends like this:
 
     Target: at most 1.00e-04 of pages fail at 10.00 dB
       rate      joint 95% bounds     target
@@ -22,17 +30,41 @@ prints a table for each code, and ends:
     Recommended: rate 3/4: 1,728 bits of data and 576 of parity.
     Rate 5/6 might meet it. To find out, raise --pages to 141494 or more.
 
-To settle rate 5/6 and print its shifts, and then to see a real floor in a lighter code:
+The report and the options use these terms:
+- A code's **rate** is the share of each page that holds data.
+- A code's **weight** is the number of parity checks that cover each bit of data. A sweep uses 4
+  unless you give `--weight`.
+- A page has **failed** if it decodes to anything but what was written. A failure is **silent** if
+  the wrong page passes every parity check, so that the decoder calls it good.
+- A row's **95% bounds** give the range that holds its true page failure rate, with 95% confidence.
+- **Joint bounds** hold for several measurements at once, so they're wider than a row's own. Those
+  above hold for all five codes.
+- A code has **met** the target if its joint upper bound is within it, and **missed** it if its joint
+  lower bound is above it. Otherwise it's **undecided**.
+
+This run has enough pages to settle rate 5/6, and prints the shifts that define that code:
 
     tmp/holocode --rate 5/6 --from 10 --to 10 --pages 1000000 --shifts
-    tmp/holocode --rate 1/2 --weight 3 --snr 7.5 --from 6.5 --to 7.5 --step 0.25 --pages 1000000
 
 `--help` lists every option. The exit code is 0 after a full report, whether or not a code was
-recommended, 2 for options that can't be used, and 3 if the report couldn't be written.
+recommended. It's 2 for options that can't be used, and 3 if the report couldn't be written.
+
+## Limits to know before you design
+- **Blur adds light, so a little of it helps.** `--blur` is how much of a lit pixel leaks into each
+  neighbor, and the lit pixel loses nothing by it. At rate 3/4, `--blur 0.05` does about 0.5 dB better
+  than `--blur 0` at the same `--snr`.
+- **The share of bits that "are misread" leaves out the page's edges.** That share is in the report's
+  first line. The counts in the tables do include the edges.
+- **A page that the decoder gives up on is a failure, even if only its parity is wrong.** So a code
+  can miss the target with all of its data right. The bit error rate counts only bits of data, so
+  it's then left blank.
+- **A search of the largest page can take minutes, even when it finds a code.** For example,
+  `--search --page-bits 32768 --snr 20` takes over six minutes on four cores.
 
 ## Floors
-Each table ends by saying whether it shows a floor, where failures stop falling steeply. That's judged
-only by 95% bounds that hold for all of the code's levels at once, so they're wider than the rows' own.
+As the crystal gets cleaner, a code's failures fall steeply, and then they may level off in a floor.
+Each table ends by saying whether it shows one. That's judged only by joint bounds, which here hold
+for all of the code's levels at once. A fall is measured in decades, or factors of ten, per dB.
 
 - **A waterfall** is any two levels, however close, where the noisier one's lower bound is at least
   100 times the cleaner one's upper bound. Those two bounds give its least fall, in decades per dB.
@@ -42,7 +74,11 @@ only by 95% bounds that hold for all of the code's levels at once, so they're wi
   noisier level.
 
 Of several floors, the report names the one with the noisiest start, and then the noisiest end. It
-gives the end's own bounds, and those two slopes:
+gives the end's own bounds, and those two slopes. This run finds a real floor:
+
+    tmp/holocode --rate 1/2 --weight 3 --snr 7.5 --from 6.5 --to 7.5 --step 0.25 --pages 1000000
+
+Its table ends:
 
     Floor at 7.50 dB, 6.18e-07 to 8.77e-06. Since 7.00 dB, failures fell by at most
     3.99 decades per dB, after falling by 5.54 or more.
@@ -60,6 +96,7 @@ No rule can always tell a floor from a pause, and this one has its limits:
 - **A real floor can go unreported** for want of pages, when it's above 1e-02, or when the sweep
   starts too clean. Raise `--pages` and `--failures`, or lower `--from`. Above 1e-02, failures have no
   room to fall a hundredfold first, so read the table.
+- **Unlucky pages can pass for a floor,** though seldom, since the bounds hold 95% of the time.
 - **A floor's height** is only the failure rate at the level that's named. So it varies with the
   sweep, and failures may go on falling beyond it.
 
@@ -85,12 +122,12 @@ That writes:
   no failures has no rates and no `low_95`, so plot its `high_95` as an upper bound. `bit_error_rate`
   is also empty if the failed pages had only their parity wrong.
 
-There are no floors, verdicts or recommendation, so `--target` changes nothing. The other options and
-the exit codes are a sweep's, but `--csv` is refused with `--search` or `--shifts`.
+The CSV has no floors, verdicts or recommendation, so a valid `--target` changes nothing. It has a
+sweep's options, refusals and exit codes, and it's also refused with `--search` or `--shifts`.
 
 ## Searching
 `--search` finds the leanest code for you, in place of the sweep, and says how much noisier your
-crystal may get.
+crystal may get. It says nothing of floors, and gives no advice about undecided codes.
 
     tmp/holocode --search --snr 10 --target 1e-4
 
@@ -114,12 +151,12 @@ That takes about two seconds, and ends:
       SNR dB      pages  failed  silent      joint 95% bounds  target
         9.90  1,000,000     184       1  1.37e-04 to 2.41e-04  missed
 
-- **Candidates** are all the rates that the page allows, a word of parity apart, at weights 3, 4 and
+- **Candidates** are all the rates that the page allows, 64 bits of parity apart, at weights 3, 4 and
   5 where there's parity enough. `--rate` and `--weight` narrow them. They're tried from the leanest
   rate and the lightest weight, and the search stops after the first rate at which one meets the
-  target. If none does, all are tried, which takes over a minute for the largest page.
-- **Rounds.** An undecided code is measured again with ten times `--pages` and `--failures`, and then
-  a hundred times. Its row shows the last round.
+  target. If none does, all are tried.
+- **A round** is one measurement of a code. An undecided code gets a second round with ten times
+  `--pages` and `--failures`, and then a third with a hundred times. Its row shows the last round.
 - **Bounds** each have a risk of 5% over three times the number of candidates, whether or not
   they're all reached.
 - **The recommendation** is the weight that met the target with the smallest share of failed pages,
@@ -132,7 +169,7 @@ A search is refused if it's given `--from` or `--to`, if it or one of its `--rat
 or if even a third round with no failures couldn't meet the target. It then names the least
 `--pages` that could.
 
-To check a row, give an ordinary run its rate, weight and level, and its round's limits. This gives
+To check a row, give an ordinary sweep its rate, weight and level, and its round's limits. This gives
 the 39 failures above, from the second round:
 
     tmp/holocode --rate 5/6 --weight 4 --snr 10 --from 10 --to 10 --pages 1000000 --failures 1000
@@ -148,8 +185,8 @@ the 39 failures above, from the second round:
 - **The decoder** is layered offset min-sum, in steps of half a nat. Readings saturate at 5 bits,
   messages at 6 and totals at 8.
 - **Bounds** on the page failure rate are exact (Clopper-Pearson), and allow for a level's stopping
-  early. The verdicts use wider ones, which hold for all the candidates at once. Bit errors come in
-  clumps, so their rate is only an estimate, but it can't be above the page failure rate.
+  early. Bit errors come in clumps, so their rate is only an estimate, but it can't be above the page
+  failure rate.
 
 ## How far to trust it
 Three things are only tested, wherever a proof below relies on them:
