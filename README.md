@@ -57,7 +57,7 @@ recommended. It's 2 for options that can't be used, and 3 if the report couldn't
   first line. The counts in the tables do include the edges.
 - **A page that the decoder gives up on is a failure, even if only its parity is wrong.** So a code
   can miss the target with all of its data right. The bit error rate counts only bits of data, so
-  it's then left blank.
+  the report then gives none.
 - **A search of the largest page can take minutes, even when it finds a code.** For example,
   `--search --page-bits 32768 --snr 20` takes over six minutes on four cores.
 
@@ -188,96 +188,55 @@ the 39 failures above, from the second round:
   early. Bit errors come in clumps, so their rate is only an estimate, but it can't be above the page
   failure rate.
 
-## How far to trust it
-Three things are only tested, wherever a proof below relies on them:
-- **That a bound has 95% confidence.** An upper bound is only proved to be above zero, and no lower
-  than the share of pages that failed.
-- **That the crystal's tables match the model** of the light.
-- **That your options are read as you typed them.**
+## What is proved
+These hold for every input. The proofs take Stet's library on trust, including its parallel loops, and
+they rest on the assumptions that open the next section.
 
-Proved, of codes and pages:
-- No accepted code has a cycle of length four: in its full matrix, no two checks share two bits.
-- With any accepted code, an encoded page satisfies all the parity checks and holds its data
-  unchanged, and encoding never stops the program.
-- Every pixel gets the reading that src/exposure.stet defines from the crystal's tables, its own
-  page and that page's random stream.
-- The decoder's answer is exactly that of min-sum, as src/min_sum.stet defines it from the code and
-  the readings alone. So neither the page that was written nor an earlier page can change it.
-- The parity test passes a page exactly when every check covers an even number of set bits, and the
-  decoder calls a page good exactly when it passes that test.
-- The two steps that differ with and without AVX-512, a rotation in the decoder and a lookup in the
-  detector, give the same answers either way.
+- **Codes.** No accepted code has a cycle of length four. An encoded page satisfies all the parity
+  checks and holds its data unchanged.
+- **Reading and decoding.** Each pixel reads as src/exposure.stet defines, and each page decodes as
+  src/min_sum.stet defines from its readings alone, with or without AVX-512. The decoder calls a page
+  good exactly when it satisfies all the parity checks.
+- **Counts.** Every page that decodes to anything but what was written is a failure, and a level ends
+  on the very page that reaches `--pages` or `--failures`. The number of threads can't change that.
+- **A sweep** has just the rates that you asked for, each rounded to the nearest 64 bits of parity.
+  Each row of a code's table has its own level's counts. The recommended code met the target at your
+  crystal's level, no leaner one did, and one is named whenever any met it.
+- **Floors.** A table is followed by a floor exactly when the rule above shows one, and the floor
+  that's found is the one that the rule names. Any other table gets the right one of the two other
+  answers, with its cleanest level's upper bound.
+- **Rare failures.** In a sweep or its CSV, a level with no failures gets an upper bound and no page
+  failure rate. Every error rate and bound that's printed is above zero before it's rounded.
+- **The CSV** is its heading and one line for each code at each level, with the same counts as the
+  report.
+- **A search** has just the candidates that your options call for, and each measured row has the code
+  and the counts of an ordinary sweep at one round's limits. The recommended code met the target, and
+  every leaner candidate was tried and didn't. If none is recommended, all were tried and none met
+  it. A row of "no code" only means that the builder gave up, so a leaner code may still exist.
+- **The margin** that's found is the recommended code's. Each step down to its last level met the
+  target, and the next one didn't or is under 0 dB.
+- **A refused search or CSV** prints no part of its report.
 
-Proved, of the counts and a sweep's report:
-- A level's counts are exactly those of its pages, as src/experiment.stet defines them one at a
-  time. Every page that decodes to anything but what was written is a failure, and the level ends
-  on the very page that reaches `--pages` or `--failures`.
-- The number of threads can't change the counts, since only one set of counts fits that definition.
-- A full report's candidates have just the rates that you asked for, each rounded to the nearest
-  word of parity.
-- Each code's table has a row for each level that was measured, with that level's own pages,
-  failures and silent failures.
-- A full report ends with a conclusion, whose recommendation is drawn from every code's counts at
-  the crystal's own level. The code that it names has an upper bound within the target, no leaner
-  one does, and one is named whenever any qualifies. Its share of failed pages is within the target
-  too.
-- A table is followed by a floor exactly when its joint bounds show one, by the rule above. The floor
-  that's found is the one that the rule names, with the rule's two slopes.
-- Any other table is followed by its cleanest level's upper bound. It says "No floor was shown" if it
-  has a waterfall, and otherwise that it can't show a floor.
-- Every error rate or bound in the report is above zero before it's rounded. A level with no
-  failures, and a floor that wasn't seen, each get an upper bound.
+Apart from the encoder's, the proofs don't show that the program never stops with a panic. Each code
+that the builder proposes is checked for its form and for four-cycles as the program runs, and so is
+any index or sum that the compiler couldn't prove safe. A failed check stops the program.
 
-Proved, of the CSV:
-- A full CSV is the heading and then a line for each code at each level, once and in the report's
-  order, with nothing else. Its codes, levels and counts meet the same definitions as the report's.
-- A line's first seven fields are its code's sizes, the sweep's weight, and its level's own noise and
-  counts. Joining the fields by commas is only tested.
-- Every line has an upper bound. A level with no failures has no page failure rate or lower bound,
-  and one with no wrong bits of data has no bit error rate.
-- If a code can't be built, none of the CSV is printed, not even its heading.
+## What is only tested
+The proofs' assumptions are only tested:
+- The bounds have 95% confidence, even when a level stops early. An upper bound is only proved to be
+  above zero, and no lower than the share of pages that failed.
+- The crystal's tables match the model of the light, and the definitions of a reading, of min-sum and
+  of the random numbers are the intended ones. They agree with separate, plain versions.
+- Your options are read as you typed them.
 
-Proved, of a search:
-- Its candidates are just those that your options call for, each counted once.
-- Each measured row, in either table, has the code that an ordinary run builds, and that run's counts
-  at one of the three rounds' limits. Only a third round is left undecided.
-- A row says "met" exactly when its joint upper bound is within the target. Whether another row says
-  "missed" or "undecided" is only tested.
-- The recommended code met the target, and no leaner candidate was shown to. Each of those was
-  measured, unless the builder gave up on it, which doesn't prove that no such code exists. If none
-  is recommended, that goes for every candidate.
-- The margin that's found is the recommended code's. Each step down to its last level was measured
-  and met, and the next one wasn't met or is under 0 dB.
-- A search that's refused prints no report.
-
-The proofs take Stet's library on trust, including that its parallel loops give a plain loop's
-results. Apart from the encoder's, they don't show that the program never stops with a panic.
-
-Checked at run time, where a failure stops the program:
-- Each code that the builder proposes is well formed and has no four-cycle.
-- Any index, sum or precondition that the compiler couldn't prove safe.
-
-Only tested:
-- The built program gives the same report on 1, 2, 3 and 8 threads, for a sweep or a search, and
-  typing a search's row into an ordinary run gives its counts.
-- The built program's CSV has the numbers of the report's rows, on 1, 2, 3 and 8 threads. That's the
-  check on its rates and lower bounds. Its heading, its commas and newlines, and the options that it
-  refuses are only tested too.
-- In a search: the order of the candidates' rows, that rounds end at the first verdict, the choice
-  among weights that met the target, when it's refused, the least `--pages`, and whose shifts are
-  printed. So are the bounds that its rows show, the "Margin:" line, and that the recommendation and
-  the margin are printed at all.
-- The definitions of min-sum, a reading and a random stream are the intended ones: the code agrees
-  bit for bit with separate plain versions, and with Stet's own generator.
-- The crystal's tables agree with a direct simulation of the light, and a lookup gives each level
-  its exact share of the draws.
-- The bounds match published values, and keep their stated confidence when a level stops early.
-- The builder finds codes of the weight that you asked for, with the same shifts as a plain search.
-- The sweep has each step from `--from` to `--to`, and each level's seed depends on yours.
-- The count of six-cycles.
-- That the rule for floors picks out the right curves. A steady fall seldom gets one from scatter, and
+Tests alone also cover these:
+- The builder finds codes of the weight that you asked for, and the count of six-cycles is right.
+- A sweep has each step from `--from` to `--to`, and each level's seed depends on yours.
+- The rule for floors picks out the right curves. A steady fall seldom gets a floor from scatter, and
   gets none from one threefold drop. A real bend gets one, given pages enough.
-- That a floor's two lines print the levels, bounds and slopes of the floor that was found.
-- The rest of the report: the estimates and bounds beside nonzero counts, the table of verdicts, the
-  advice, the columns, that each table and its line about floors are printed, that bounds are rounded
-  outward, and that a number above zero is never rounded to zero in print.
+- A search lists its rows in order, ends its rounds at the first verdict, tells "missed" from
+  "undecided", chooses among weights as described, and is refused when it should be.
+- The rest of what's printed is right. That includes the rates and bounds beside nonzero counts, a
+  floor's two lines, a sweep's verdicts and advice, a search's bounds and its "Margin:" line, the
+  shifts, the CSV's heading and commas, the rounding, and that each part is printed at all.
+- The built program prints the same on 1, 2, 3 and 8 threads.
