@@ -59,7 +59,7 @@ recommended. It's 2 for options that can't be used, and 3 if the report couldn't
   can miss the target with all of its data right. The bit error rate counts only bits of data, so
   the report then gives none.
 - **A search of the largest page can take minutes, even when it finds a code.** For example,
-  `--search --page-bits 32768 --snr 20` takes over six minutes on four cores.
+  `--search --page-bits 32768 --snr 20` takes six to eleven minutes on four cores.
 
 ## Floors
 As the crystal gets cleaner, a code's failures fall steeply, and then they may level off in a floor.
