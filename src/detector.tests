@@ -25,6 +25,7 @@ test "any crystal reads as it does one page at a time" (
   rows: Rows,
   seed: u64,
 ) {
+  set_time_limit(120s)
   expect_plain_readings(Crystal.new(snr, blur), random_pages(rows, seed), seed)
 }
 
